@@ -1,0 +1,20 @@
+# Notes
+
+## Open questions
+SPEC.md is a short brief, so these were decided here. The owner may want other answers.
+- It names no hardware. The frames, the levels (clean air 25, alarm 40 above that, dust cap 20) and
+  the 10 ms slot are this package's own, and follow no maker's protocol or fire standard.
+- It doesn't say when a short is tried again. Here that waits until the crew asks, because trying a
+  short that's still there blacks out that half of the ring for a moment.
+- It doesn't say that anything is saved, so a new driver starts with no alarms and no corrections.
+
+## Rules that must always hold
+1. An alarm stays on until someone resets it, whatever happens to the cable.
+2. A fire in a room that the driver can reach raises the alarm within a fixed number of slots,
+   however many detectors the ring has.
+3. Dust correction never exceeds its cap and only creeps up, so it can't hide a slow fire.
+4. A detector whose correction reaches the cap gets a service notice.
+5. Every installed detector is listed as answering or unreachable, and one that has gone quiet
+   doesn't stay listed as answering.
+6. One short or break costs no detector, and the crew is sent to the right stretch of cable.
+7. There's no alarm without a reading of smoke from that room's detector.

@@ -1,0 +1,3 @@
+// A driver for a ring of smoke detectors.
+
+pub module
