@@ -1,3 +1,87 @@
-// A driver for a ring of smoke detectors.
+// A driver for a ring of smoke detectors that's powered and polled from both ends.
+//
+// Provide the wire.Line port, and call `step` once in every slot.
 
 pub module
+
+must only panic explicitly
+
+import ./sweep { Depth, Sweep }
+import ./wire { Address, DetectorCount, End, Line, Request }
+
+pub type Contact = answering | unreachable
+
+pub data Status { address: Address, contact: Contact }
+
+type Detector { last_answer_slot: Size? = none }
+
+pub type Driver {
+  pub readonly size: DetectorCount,
+  // How many slots have passed. This is the driver's only clock.
+  pub readonly slot: Size = 0,
+  // These are indexed by address, so the first is unused.
+  detectors: [Detector; wire.max_detectors + 1] = [Detector {}; wire.max_detectors + 1],
+  sweeps: [Sweep; 2],
+  turn: End = :a,
+} where sweeps[0].size == size and sweeps[1].size == size
+
+// Makes a driver for detectors that are numbered from 1 to `size`, starting at end A.
+pub fn Driver.new(size: DetectorCount) -> Driver { Driver { size, sweeps: [Sweep(size); 2] } }
+
+// Does one slot's work. The two ends take turns.
+pub fn Driver.step(edit self) uses wire.Line {
+  @slot += 1
+  end = @turn
+  @turn = end.other()
+  @take_turn(end)
+  for each_end in End.all { @check_breaker(each_end) }
+}
+
+// Lists every installed detector, in cable order.
+pub fn Driver.statuses(self) -> List<Status> { List.filled_by(@size, index => @status(index + 1)) }
+
+pub fn Driver.status(self, address: Address) -> Status {
+  require address <= @size
+
+  detector = @detectors[address]
+  is_answering = detector.last_answer_slot is some(slot) and @slot - slot <= @silence_limit()
+  Status { address, contact: if is_answering { :answering } else { :unreachable } }
+}
+
+// A detector is unreachable once it hasn't answered for more than this many slots. That allows for
+// two of the slowest passes, so that a tripped breaker alone doesn't list anything.
+pub fn Driver.silence_limit(self) -> Size { 16 * (@size + 2) }
+
+fn Driver.take_turn(edit self, end: End) {
+  match @sweeps[Int(end)].next_move() {
+    :feed => {
+      Line.feed(end)
+      @sweeps[Int(end)].record_success()
+    }
+    :ask_and_close(depth) => {
+      has_answered = @poll(end, @address_at(end, depth))
+      edit walk = @sweeps[Int(end)]
+      if has_answered { walk.record_success() } else { walk.record_silence() }
+    }
+  }
+}
+
+// Returns whether the detector answered.
+fn Driver.poll(edit self, end: End, address: Address) -> Bool {
+  request = Request { to: address, closes_switch: true, call_level: 255, hush: none }
+  pulses = Line.exchange(end, request.frame()).pulses()
+  if wire.reading_in(pulses, address) is none { return false }
+  @detectors[address].last_answer_slot = @slot
+  true
+}
+
+fn Driver.check_breaker(edit self, end: End) {
+  edit walk = @sweeps[Int(end)]
+  if walk.expects_power() and not Line.is_fed(end) { walk.record_trip() }
+}
+
+fn Driver.address_at(self, end: End, depth: Depth) -> Address {
+  require 1 <= depth <= @size
+
+  if end == :a { depth } else { @size + 1 - depth }
+}

@@ -1,0 +1,55 @@
+// One end's walk around the ring, which it repeats forever. It asks each detector in turn for its
+// reading and has it close its switch, so the same walk powers the ring up, polls it, and takes
+// back whatever has been mended.
+
+import ./wire { DetectorCount }
+
+// A place on the ring, counted from this end. Detector 1 is the nearest, and the end itself is 0.
+pub type Depth = Int where 0 <= it <= wire.max_detectors
+
+pub type Move = feed | ask_and_close(Depth)
+
+// Noise can spoil a request or an answer, so silence is only believed after this many tries.
+const max_tries = 3
+
+pub type Sweep {
+  pub readonly size: DetectorCount,
+  pub readonly next: Depth = 0,
+  tries: Size = 0,
+  // The furthest detector that has answered on this pass.
+  furthest: Depth = 0,
+} where next <= size
+
+pub fn Sweep.new(size: DetectorCount) -> Sweep { Sweep { size } }
+
+pub fn Sweep.next_move(self) -> Move {
+  if @next == 0 { :feed } else { :ask_and_close(@next) }
+}
+
+// Whether this end's power should be on, so that finding it off means that its breaker tripped.
+pub fn Sweep.expects_power(self) -> Bool { @next > 0 }
+
+// The end took power, or the detector answered.
+pub fn Sweep.record_success(edit self) {
+  @furthest = @next
+  @advance()
+}
+
+// The walk goes on past a silent detector, whose switch may still be closed. Only the first of a
+// run is tried again, since the rest are most likely cut off.
+pub fn Sweep.record_silence(edit self) {
+  if @furthest == @next - 1 and @tries + 1 < max_tries { @tries += 1 } else { @advance() }
+}
+
+// The end lost its power, so every switch that it had closed is open.
+pub fn Sweep.record_trip(edit self) { self = Sweep { size: @size } }
+
+fn Sweep.advance(edit self) {
+  @tries = 0
+  if @next < @size { @next += 1 } else { @start_next_pass() }
+}
+
+fn Sweep.start_next_pass(edit self) {
+  @next = 1
+  @furthest = 0
+}

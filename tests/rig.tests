@@ -1,0 +1,29 @@
+// A driver wired to a simulated ring, for the other tests.
+
+import ../simulator { Ring }
+import ../smoke_loop { Driver }
+import ../wire { DetectorCount, Line }
+
+pub data Rig { driver: Driver, ring: Ring }
+
+// Makes a rig that hasn't been powered yet.
+pub fn Rig.new(size: DetectorCount) -> Rig { Rig { driver: Driver(size), ring: Ring(size) } }
+
+pub fn Rig.running(size: DetectorCount) -> Rig {
+  var rig = Rig(size)
+  rig.settle()
+  rig
+}
+
+pub fn Rig.run(edit self, slots: Size) {
+  with Line = edit @ring {
+    for _ in 0..slots { @driver.step() }
+  }
+}
+
+// Runs for long enough that the driver has caught up with any change.
+pub fn Rig.settle(edit self) { @run(2 * @driver.silence_limit()) }
+
+pub fn Rig.unreachable(self) -> List<Int> {
+  @driver.statuses().filter(status => status.contact == :unreachable).map(status => status.address)
+}
