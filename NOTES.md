@@ -18,3 +18,7 @@ SPEC.md is a short brief, so these were decided here. The owner may want other a
    doesn't stay listed as answering.
 6. One short or break costs no detector, and the crew is sent to the right stretch of cable.
 7. There's no alarm without a reading of smoke from that room's detector.
+
+## Other rules
+- A stretch is blamed for a short only when powering it has tripped the breaker twice running.
+- A short is forgotten without a retest if the other end hears a detector across it.

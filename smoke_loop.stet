@@ -37,6 +37,12 @@ pub fn Driver.step(edit self) uses wire.Line {
   for each_end in End.all { @check_breaker(each_end) }
 }
 
+// Tries the shorted stretches again, for when the crew has mended one. If a short is still there,
+// its half of the ring loses power twice while it's bracketed again.
+pub fn Driver.retest_shorts(edit self) {
+  for edit walk in @sweeps { walk.forget_short() }
+}
+
 // Lists every installed detector, in cable order.
 pub fn Driver.statuses(self) -> List<Status> { List.filled_by(@size, index => @status(index + 1)) }
 
@@ -53,25 +59,35 @@ pub fn Driver.status(self, address: Address) -> Status {
 pub fn Driver.silence_limit(self) -> Size { 16 * (@size + 2) }
 
 fn Driver.take_turn(edit self, end: End) {
-  match @sweeps[Int(end)].next_move() {
+  has_succeeded = match @sweeps[Int(end)].next_move() {
+    :rest => return
     :feed => {
       Line.feed(end)
-      @sweeps[Int(end)].record_success()
+      true
     }
-    :ask_and_close(depth) => {
-      has_answered = @poll(end, @address_at(end, depth))
-      edit walk = @sweeps[Int(end)]
-      if has_answered { walk.record_success() } else { walk.record_silence() }
-    }
+    :ask_and_close(depth) => @poll(end, @address_at(end, depth), closes_switch: true)
+    :ask(depth) => @poll(end, @address_at(end, depth), closes_switch: false)
+  }
+
+  edit walk = @sweeps[Int(end)]
+  if not Line.is_fed(end) {
+    walk.record_trip_on_move()
+  } else if has_succeeded {
+    walk.record_success()
+  } else {
+    walk.record_silence()
   }
 }
 
 // Returns whether the detector answered.
-fn Driver.poll(edit self, end: End, address: Address) -> Bool {
-  request = Request { to: address, closes_switch: true, call_level: 255, hush: none }
+fn Driver.poll(edit self, end: End, address: Address, closes_switch: Bool) -> Bool {
+  require address <= @size
+
+  request = Request { to: address, closes_switch, call_level: 255, hush: none }
   pulses = Line.exchange(end, request.frame()).pulses()
   if wire.reading_in(pulses, address) is none { return false }
   @detectors[address].last_answer_slot = @slot
+  @sweeps[Int(end.other())].record_heard_from_far_side(@depth_of(end.other(), address))
   true
 }
 
@@ -84,4 +100,10 @@ fn Driver.address_at(self, end: End, depth: Depth) -> Address {
   require 1 <= depth <= @size
 
   if end == :a { depth } else { @size + 1 - depth }
+}
+
+fn Driver.depth_of(self, end: End, address: Address) -> Depth {
+  require address <= @size
+
+  if end == :a { address } else { @size + 1 - address }
 }

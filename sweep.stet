@@ -1,13 +1,17 @@
 // One end's walk around the ring, which it repeats forever. It asks each detector in turn for its
 // reading and has it close its switch, so the same walk powers the ring up, polls it, and takes
 // back whatever has been mended.
+//
+// It also brackets a short. A trip opens every switch, so the next pass powers one more stretch in
+// each turn, until it closes onto the short and trips again. Later passes leave that switch open.
 
 import ./wire { DetectorCount }
 
 // A place on the ring, counted from this end. Detector 1 is the nearest, and the end itself is 0.
+// A stretch has the depth of the switch that powers it.
 pub type Depth = Int where 0 <= it <= wire.max_detectors
 
-pub type Move = feed | ask_and_close(Depth)
+pub type Move = feed | ask_and_close(Depth) | ask(Depth) | rest
 
 // Noise can spoil a request or an answer, so silence is only believed after this many tries.
 const max_tries = 3
@@ -18,12 +22,19 @@ pub type Sweep {
   tries: Size = 0,
   // The furthest detector that has answered on this pass.
   furthest: Depth = 0,
+  // The stretch that was being powered at the last trip, unless it has since taken power.
+  suspect: Depth? = none,
+  pub readonly short: Depth? = none,
 } where next <= size
 
 pub fn Sweep.new(size: DetectorCount) -> Sweep { Sweep { size } }
 
 pub fn Sweep.next_move(self) -> Move {
-  if @next == 0 { :feed } else { :ask_and_close(@next) }
+  if @short == @next {
+    if @next == 0 { :rest } else { :ask(@next) }
+  } else {
+    if @next == 0 { :feed } else { :ask_and_close(@next) }
+  }
 }
 
 // Whether this end's power should be on, so that finding it off means that its breaker tripped.
@@ -41,12 +52,30 @@ pub fn Sweep.record_silence(edit self) {
   if @furthest == @next - 1 and @tries + 1 < max_tries { @tries += 1 } else { @advance() }
 }
 
+// The end lost its power during its own move. That may be chance, since a short can appear anywhere
+// at any time, so a stretch is only blamed when it happens there twice running.
+pub fn Sweep.record_trip_on_move(edit self) {
+  depth = @next
+  if @suspect == depth { @short = depth }
+  @record_trip()
+  if @short != depth { @suspect = depth }
+}
+
 // The end lost its power, so every switch that it had closed is open.
-pub fn Sweep.record_trip(edit self) { self = Sweep { size: @size } }
+pub fn Sweep.record_trip(edit self) { self = Sweep { size: @size, short: @short } }
+
+// Lets the walk close onto the stretch that it had blamed.
+pub fn Sweep.forget_short(edit self) { @short = none }
+
+// The other end has heard a detector at this depth. If that was across the short, it has gone.
+pub fn Sweep.record_heard_from_far_side(edit self, depth: Depth) {
+  if @short is some(short) and depth <= short { @forget_short() }
+}
 
 fn Sweep.advance(edit self) {
   @tries = 0
-  if @next < @size { @next += 1 } else { @start_next_pass() }
+  if @suspect == @next { @suspect = none }
+  if @next < @size and @short != @next { @next += 1 } else { @start_next_pass() }
 }
 
 fn Sweep.start_next_pass(edit self) {

@@ -27,3 +27,7 @@ pub fn Rig.settle(edit self) { @run(2 * @driver.silence_limit()) }
 pub fn Rig.unreachable(self) -> List<Int> {
   @driver.statuses().filter(status => status.contact == :unreachable).map(status => status.address)
 }
+
+pub fn Rig.unpowered(self) -> List<Int> {
+  List.filled_by(@ring.size(), index => index + 1).filter(address => not @ring.has_power(address))
+}
