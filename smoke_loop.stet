@@ -6,6 +6,7 @@ pub module
 
 must only panic explicitly
 
+import ./cable { Condition }
 import ./sweep { Depth, Sweep }
 import ./wire { Address, DetectorCount, End, Line, Request }
 
@@ -52,6 +53,10 @@ pub fn Driver.status(self, address: Address) -> Status {
   detector = @detectors[address]
   is_answering = detector.last_answer_slot is some(slot) and @slot - slot <= @silence_limit()
   Status { address, contact: if is_answering { :answering } else { :unreachable } }
+}
+
+pub fn Driver.cable_condition(self) -> Condition {
+  cable.diagnose(@sweeps[Int(End.a)].finding(:a), @sweeps[Int(End.b)].finding(:b))
 }
 
 // A detector is unreachable once it hasn't answered for more than this many slots. That allows for

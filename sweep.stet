@@ -5,7 +5,8 @@
 // It also brackets a short. A trip opens every switch, so the next pass powers one more stretch in
 // each turn, until it closes onto the short and trips again. Later passes leave that switch open.
 
-import ./wire { DetectorCount }
+import ./cable { Finding }
+import ./wire { DetectorCount, End, Stretch }
 
 // A place on the ring, counted from this end. Detector 1 is the nearest, and the end itself is 0.
 // A stretch has the depth of the switch that powers it.
@@ -22,10 +23,13 @@ pub type Sweep {
   tries: Size = 0,
   // The furthest detector that has answered on this pass.
   furthest: Depth = 0,
+  furthest_last_pass: Depth? = none,
+  // The same, once two passes in a row agree. A cable can break behind the walk in one pass.
+  reach: Depth? = none,
   // The stretch that was being powered at the last trip, unless it has since taken power.
   suspect: Depth? = none,
   pub readonly short: Depth? = none,
-} where next <= size
+} where next <= size and furthest <= size and (reach else 0) <= size and (short else 0) <= size
 
 pub fn Sweep.new(size: DetectorCount) -> Sweep { Sweep { size } }
 
@@ -39,6 +43,19 @@ pub fn Sweep.next_move(self) -> Move {
 
 // Whether this end's power should be on, so that finding it off means that its breaker tripped.
 pub fn Sweep.expects_power(self) -> Bool { @next > 0 }
+
+pub fn Sweep.finding(self, end: End) -> Finding {
+  if @short is some(short) and (@reach else short) >= short {
+    return :short_at(@stretch_at(end, short))
+  }
+
+  reach = @reach else return :searching
+  if reach == @size {
+    :far_end_at(@stretch_at(end, reach))
+  } else {
+    :silence_at(@stretch_at(end, reach))
+  }
+}
 
 // The end took power, or the detector answered.
 pub fn Sweep.record_success(edit self) {
@@ -65,7 +82,12 @@ pub fn Sweep.record_trip_on_move(edit self) {
 pub fn Sweep.record_trip(edit self) { self = Sweep { size: @size, short: @short } }
 
 // Lets the walk close onto the stretch that it had blamed.
-pub fn Sweep.forget_short(edit self) { @short = none }
+pub fn Sweep.forget_short(edit self) {
+  if @short is none { return }
+  @short = none
+  @furthest_last_pass = none
+  @reach = none
+}
 
 // The other end has heard a detector at this depth. If that was across the short, it has gone.
 pub fn Sweep.record_heard_from_far_side(edit self, depth: Depth) {
@@ -79,6 +101,14 @@ fn Sweep.advance(edit self) {
 }
 
 fn Sweep.start_next_pass(edit self) {
+  if @furthest_last_pass == @furthest { @reach = @furthest }
+  @furthest_last_pass = @furthest
   @next = 1
   @furthest = 0
+}
+
+fn Sweep.stretch_at(self, end: End, depth: Depth) -> Stretch {
+  require depth <= @size
+
+  if end == :a { depth } else { @size - depth }
 }
