@@ -23,3 +23,4 @@ SPEC.md is a short brief, so these were decided here. The owner may want other a
 - A stretch is blamed for a short only when powering it has tripped the breaker twice running.
 - A short is forgotten without a retest if the other end hears a detector across it.
 - A break is reported once two passes in a row stop there, and is taken back by itself when mended.
+- One checked reading is enough for an alarm. A reset clears them all, even of unreachable detectors.

@@ -7,21 +7,20 @@ pub module
 must only panic explicitly
 
 import ./cable { Condition }
+import ./detector { Detector }
 import ./sweep { Depth, Sweep }
 import ./wire { Address, DetectorCount, End, Line, Request }
 
 pub type Contact = answering | unreachable
 
-pub data Status { address: Address, contact: Contact }
-
-type Detector { last_answer_slot: Size? = none }
+pub data Status { address: Address, contact: Contact, is_in_alarm: Bool }
 
 pub type Driver {
   pub readonly size: DetectorCount,
   // How many slots have passed. This is the driver's only clock.
   pub readonly slot: Size = 0,
   // These are indexed by address, so the first is unused.
-  detectors: [Detector; wire.max_detectors + 1] = [Detector {}; wire.max_detectors + 1],
+  detectors: [Detector; wire.max_detectors + 1] = [Detector.new(); wire.max_detectors + 1],
   sweeps: [Sweep; 2],
   turn: End = :a,
 } where sweeps[0].size == size and sweeps[1].size == size
@@ -38,6 +37,11 @@ pub fn Driver.step(edit self) uses wire.Line {
   for each_end in End.all { @check_breaker(each_end) }
 }
 
+// Clears every alarm. A detector that still has smoke raises its alarm again.
+pub fn Driver.reset_alarms(edit self) {
+  for edit known in @detectors { known.reset_alarm() }
+}
+
 // Tries the shorted stretches again, for when the crew has mended one. If a short is still there,
 // its half of the ring loses power twice while it's bracketed again.
 pub fn Driver.retest_shorts(edit self) {
@@ -50,10 +54,16 @@ pub fn Driver.statuses(self) -> List<Status> { List.filled_by(@size, index => @s
 pub fn Driver.status(self, address: Address) -> Status {
   require address <= @size
 
-  detector = @detectors[address]
-  is_answering = detector.last_answer_slot is some(slot) and @slot - slot <= @silence_limit()
-  Status { address, contact: if is_answering { :answering } else { :unreachable } }
+  known = @detectors[address]
+  is_answering = known.last_answer_slot is some(slot) and @slot - slot <= @silence_limit()
+  Status {
+    address,
+    contact: if is_answering { :answering } else { :unreachable },
+    is_in_alarm: known.is_in_alarm,
+  }
 }
+
+pub fn Driver.has_alarm(self) -> Bool { @detectors[1..@size + 1].any(known => known.is_in_alarm) }
 
 pub fn Driver.cable_condition(self) -> Condition {
   cable.diagnose(@sweeps[Int(End.a)].finding(:a), @sweeps[Int(End.b)].finding(:b))
@@ -90,8 +100,8 @@ fn Driver.poll(edit self, end: End, address: Address, closes_switch: Bool) -> Bo
 
   request = Request { to: address, closes_switch, call_level: 255, hush: none }
   pulses = Line.exchange(end, request.frame()).pulses()
-  if wire.reading_in(pulses, address) is none { return false }
-  @detectors[address].last_answer_slot = @slot
+  reading = wire.reading_in(pulses, address) else return false
+  @detectors[address].record_reading(reading, @slot)
   @sweeps[Int(end.other())].record_heard_from_far_side(@depth_of(end.other(), address))
   true
 }

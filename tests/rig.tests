@@ -31,3 +31,7 @@ pub fn Rig.unreachable(self) -> List<Int> {
 pub fn Rig.unpowered(self) -> List<Int> {
   List.filled_by(@ring.size(), index => index + 1).filter(address => not @ring.has_power(address))
 }
+
+pub fn Rig.alarms(self) -> List<Int> {
+  @driver.statuses().filter(status => status.is_in_alarm).map(status => status.address)
+}
