@@ -24,3 +24,6 @@ SPEC.md is a short brief, so these were decided here. The owner may want other a
 - A short is forgotten without a retest if the other end hears a detector across it.
 - A break is reported once two passes in a row stop there, and is taken back by itself when mended.
 - One checked reading is enough for an alarm. A reset clears them all, even of unreachable detectors.
+- A correction grows by one after a whole dust period of higher readings, and never during an alarm.
+  It falls by one with each lower reading.
+- A service notice clears by itself once cleaning has brought the correction down to half its cap.

@@ -11,12 +11,29 @@ import ./detector { Detector }
 import ./sweep { Depth, Sweep }
 import ./wire { Address, DetectorCount, End, Line, Request }
 
+pub type Correction = detector.Correction
+pub type DustPeriod = detector.DustPeriod
+
+pub const correction_cap = detector.correction_cap
+
+// With the usual slot of 10 ms.
+pub const slots_per_hour = 360_000
+
 pub type Contact = answering | unreachable
 
-pub data Status { address: Address, contact: Contact, is_in_alarm: Bool }
+pub data Status {
+  address: Address,
+  contact: Contact,
+  is_in_alarm: Bool,
+  // How much of its reading is put down to dust.
+  correction: Correction,
+  // Its correction has reached the cap, and it hasn't been cleaned since.
+  needs_service: Bool,
+}
 
 pub type Driver {
   pub readonly size: DetectorCount,
+  pub readonly dust_period: DustPeriod,
   // How many slots have passed. This is the driver's only clock.
   pub readonly slot: Size = 0,
   // These are indexed by address, so the first is unused.
@@ -25,8 +42,11 @@ pub type Driver {
   turn: End = :a,
 } where sweeps[0].size == size and sweeps[1].size == size
 
-// Makes a driver for detectors that are numbered from 1 to `size`, starting at end A.
-pub fn Driver.new(size: DetectorCount) -> Driver { Driver { size, sweeps: [Sweep(size); 2] } }
+// Makes a driver for detectors that are numbered from 1 to `size`, starting at end A. A dust
+// correction grows by at most one in each `dust_period` slots.
+pub fn Driver.new(size: DetectorCount, dust_period: DustPeriod = slots_per_hour) -> Driver {
+  Driver { size, dust_period, sweeps: [Sweep(size); 2] }
+}
 
 // Does one slot's work. The two ends take turns.
 pub fn Driver.step(edit self) uses wire.Line {
@@ -60,6 +80,8 @@ pub fn Driver.status(self, address: Address) -> Status {
     address,
     contact: if is_answering { :answering } else { :unreachable },
     is_in_alarm: known.is_in_alarm,
+    correction: known.correction,
+    needs_service: known.needs_service,
   }
 }
 
@@ -101,7 +123,7 @@ fn Driver.poll(edit self, end: End, address: Address, closes_switch: Bool) -> Bo
   request = Request { to: address, closes_switch, call_level: 255, hush: none }
   pulses = Line.exchange(end, request.frame()).pulses()
   reading = wire.reading_in(pulses, address) else return false
-  @detectors[address].record_reading(reading, @slot)
+  @detectors[address].record_reading(reading, @slot, @dust_period)
   @sweeps[Int(end.other())].record_heard_from_far_side(@depth_of(end.other(), address))
   true
 }

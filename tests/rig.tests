@@ -1,13 +1,15 @@
 // A driver wired to a simulated ring, for the other tests.
 
 import ../simulator { Ring }
-import ../smoke_loop { Driver }
+import ../smoke_loop { Driver, DustPeriod }
 import ../wire { DetectorCount, Line }
 
 pub data Rig { driver: Driver, ring: Ring }
 
 // Makes a rig that hasn't been powered yet.
-pub fn Rig.new(size: DetectorCount) -> Rig { Rig { driver: Driver(size), ring: Ring(size) } }
+pub fn Rig.new(size: DetectorCount, dust_period: DustPeriod = smoke_loop.slots_per_hour) -> Rig {
+  Rig { driver: Driver(size, dust_period), ring: Ring(size) }
+}
 
 pub fn Rig.running(size: DetectorCount) -> Rig {
   var rig = Rig(size)
