@@ -9,7 +9,7 @@ must only panic explicitly
 import ./cable { Condition }
 import ./detector { Detector }
 import ./sweep { Depth, Sweep }
-import ./wire { Address, DetectorCount, End, Line, Request }
+import ./wire { Address, DetectorCount, End, Line, Pulses, Request }
 
 pub type Correction = detector.Correction
 pub type DustPeriod = detector.DustPeriod
@@ -18,6 +18,10 @@ pub const correction_cap = detector.correction_cap
 
 // With the usual slot of 10 ms.
 pub const slots_per_hour = 360_000
+
+// A fire that the driver can reach is latched within this many slots, on a line with no noise or
+// trips. Each detector with a higher address that's calling at the same time adds 4.
+pub const alarm_slots = 5
 
 pub type Contact = answering | unreachable
 
@@ -31,6 +35,9 @@ pub data Status {
   needs_service: Bool,
 }
 
+// A detector that has called for attention, and the end that heard it.
+type Call { end: End, from: Address }
+
 pub type Driver {
   pub readonly size: DetectorCount,
   pub readonly dust_period: DustPeriod,
@@ -40,7 +47,10 @@ pub type Driver {
   detectors: [Detector; wire.max_detectors + 1] = [Detector.new(); wire.max_detectors + 1],
   sweeps: [Sweep; 2],
   turn: End = :a,
-} where sweeps[0].size == size and sweeps[1].size == size
+  call: Call? = none,
+  // Each end repeats this in every request, so that hushing a detector doesn't take a slot.
+  hushes: [Address?; 2] = [none, none],
+} where sweeps[0].size == size and sweeps[1].size == size and (call?.from else 0) <= size
 
 // Makes a driver for detectors that are numbered from 1 to `size`, starting at end A. A dust
 // correction grows by at most one in each `dust_period` slots.
@@ -48,18 +58,19 @@ pub fn Driver.new(size: DetectorCount, dust_period: DustPeriod = slots_per_hour)
   Driver { size, dust_period, sweeps: [Sweep(size); 2] }
 }
 
-// Does one slot's work. The two ends take turns.
+// Does one slot's work. The two ends take turns, and a call that's heard in a turn gets the next
+// slot. A turn always follows that, so a detector that never stops calling can't stop the polling.
 pub fn Driver.step(edit self) uses wire.Line {
   @slot += 1
-  end = @turn
-  @turn = end.other()
-  @take_turn(end)
-  for each_end in End.all { @check_breaker(each_end) }
+  if @call.take() is some(call) { @answer_call(call) } else { @take_turn() }
+  @check_breaker(:a)
+  @check_breaker(:b)
 }
 
 // Clears every alarm. A detector that still has smoke raises its alarm again.
 pub fn Driver.reset_alarms(edit self) {
   for edit known in @detectors { known.reset_alarm() }
+  @hushes = [none, none]
 }
 
 // Tries the shorted stretches again, for when the crew has mended one. If a short is still there,
@@ -95,7 +106,9 @@ pub fn Driver.cable_condition(self) -> Condition {
 // two of the slowest passes, so that a tripped breaker alone doesn't list anything.
 pub fn Driver.silence_limit(self) -> Size { 16 * (@size + 2) }
 
-fn Driver.take_turn(edit self, end: End) {
+fn Driver.take_turn(edit self) {
+  end = @turn
+  @turn = end.other()
   has_succeeded = match @sweeps[Int(end)].next_move() {
     :rest => return
     :feed => {
@@ -116,16 +129,46 @@ fn Driver.take_turn(edit self, end: End) {
   }
 }
 
-// Returns whether the detector answered.
+// Makes a routine poll and listens for a call. Returns whether the detector answered.
 fn Driver.poll(edit self, end: End, address: Address, closes_switch: Bool) -> Bool {
   require address <= @size
 
-  request = Request { to: address, closes_switch, call_level: 255, hush: none }
+  pulses = @ask(end, address, closes_switch)
+
+  // Only noise can make a call from an address that isn't installed.
+  if wire.caller_in(pulses) is some(from) and from <= @size {
+    if @detectors[from].is_in_alarm { @hushes[Int(end)] = from } else { @call = Call { end, from } }
+  }
+
+  @detectors[address].last_answer_slot == @slot
+}
+
+// A caller is only hushed once its alarm is latched, so it calls again if its answer is lost.
+fn Driver.answer_call(edit self, call: Call) {
+  require call.from <= @size
+
+  _ = @ask(call.end, call.from, closes_switch: false)
+  if @detectors[call.from].is_in_alarm { @hushes[Int(call.end)] = call.from }
+}
+
+// Asks a detector for its reading, and records it if it comes.
+fn Driver.ask(edit self, end: End, address: Address, closes_switch: Bool) -> Pulses {
+  require address <= @size
+
+  request = Request {
+    to: address,
+    closes_switch,
+    call_level: @detectors[address].alarm_level(),
+    hush: @hushes[Int(end)],
+  }
+
   pulses = Line.exchange(end, request.frame()).pulses()
-  reading = wire.reading_in(pulses, address) else return false
-  @detectors[address].record_reading(reading, @slot, @dust_period)
-  @sweeps[Int(end.other())].record_heard_from_far_side(@depth_of(end.other(), address))
-  true
+  if wire.reading_in(pulses, address) is some(reading) {
+    @detectors[address].record_reading(reading, @slot, @dust_period)
+    @sweeps[Int(end.other())].record_heard_from_far_side(@depth_of(end.other(), address))
+  }
+
+  pulses
 }
 
 fn Driver.check_breaker(edit self, end: End) {

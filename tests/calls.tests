@@ -1,0 +1,99 @@
+import ../simulator { Cable, Noise }
+import ../smoke_loop { alarm_slots }
+import ./rig { Rig }
+
+// Fails if an alarm takes longer than the limit.
+fn Rig.slots_until_alarm(edit self, address: Int, limit: Int) -> Int {
+  var slots = 0
+  while not @driver.status(address).is_in_alarm {
+    expect slots < limit
+    @run(1)
+    slots += 1
+  }
+
+  slots
+}
+
+test "a fire interrupts polling anywhere on the largest ring, whole or cut" {
+  var rig = Rig(255)
+  rig.ring.set_cable(100, each(Cable.all))
+  rig.run(2000)
+  for address in 1..=255 {
+    rig.ring.set_smoke(address, 40)
+    _ = rig.slots_until_alarm(address, alarm_slots)
+    rig.run(address % 3)
+  }
+}
+
+test "the limit is reached when both ends have just had other calls" {
+  var rig = Rig(40)
+  rig.ring.set_cable(20, :broken)
+  rig.run(400)
+  rig.ring.set_smoke(15, 40)
+  rig.ring.set_smoke(25, 40)
+  rig.run(1)
+  rig.ring.set_smoke(10, 40)
+  expect rig.slots_until_alarm(10, alarm_slots) == 5
+}
+
+test "fires that start together are latched 4 slots apart at most, and again after a reset" {
+  var rig = Rig(60)
+  rig.ring.set_cable(30, each(Cable.all))
+  rig.run(600 + each(0..4))
+  fires = [45, 40, 35, 25, 20, 15]
+  for address in fires { rig.ring.set_smoke(address, 200) }
+  for _ in 0..2 {
+    start = rig.driver.slot
+    for earlier, address in fires {
+      _ = rig.slots_until_alarm(address, start + alarm_slots + 4 * earlier - rig.driver.slot)
+    }
+
+    rig.run(30)
+    rig.driver.reset_alarms()
+  }
+}
+
+test "a dusty detector doesn't call, so it can't drown out a fire" {
+  var rig = Rig(20, 100)
+  rig.ring.set_dust(18, 20)
+  rig.run(3000)
+  rig.ring.set_smoke(18, 39)
+  rig.ring.set_smoke(10, 40)
+  _ = rig.slots_until_alarm(10, alarm_slots)
+  expect rig.alarms() == [10]
+}
+
+test "a caller whose answer is lost is asked again" {
+  var rig = Rig(40)
+  rig.run(402)
+  rig.ring.set_smoke(20, 40)
+  rig.run(1)
+  rig.ring.disturb(Noise { pulses: 1 })
+  expect rig.slots_until_alarm(20, alarm_slots) == 3
+}
+
+test "a call that's only noise raises no alarm" {
+  var rig = Rig.running(4)
+  rig.ring.disturb(Noise { pulses: u32(each(1, 4, 5, 255)) << 24 })
+  rig.settle()
+  expect rig.alarms() == [] and rig.unreachable() == []
+}
+
+test "behind a detector that never stops calling, polling still finds a fire in one pass" {
+  var rig = Rig.running(10)
+  rig.ring.set_health(10, :babbling)
+  rig.settle()
+  expect rig.alarms() == [] and rig.unreachable() == []
+  address = each(1..10)
+  rig.ring.set_smoke(address, 40)
+  _ = rig.slots_until_alarm(address, 4 * 10)
+}
+
+test "a fire that shorts the cable is latched as soon as power gets back to it" {
+  var rig = Rig(6)
+  rig.run(48 + each(0..12))
+  address = each(1..7)
+  rig.ring.set_cable(each(0..7), :shorted)
+  rig.ring.set_smoke(address, 40)
+  _ = rig.slots_until_alarm(address, 2 * 6 + alarm_slots)
+}
