@@ -20,7 +20,9 @@ SPEC.md is a short brief, so these were decided here. The owner may want other a
 7. There's no alarm without a reading of smoke from that room's detector.
 
 ## Other rules
-- A stretch is blamed for a short only when powering it has tripped the breaker twice running.
+- A stretch is blamed for a short only when powering it has tripped that end alone, twice running.
+  One that flickers may be blamed on a stretch further along, until the other end or a retest
+  clears that.
 - A short is forgotten without a retest if the other end hears a detector across it.
 - A break is reported once two passes in a row stop there, and is taken back by itself when mended.
 - One checked reading is enough for an alarm. A reset clears them all, even of unreachable detectors.

@@ -119,9 +119,11 @@ fn Driver.take_turn(edit self) {
     :ask(depth) => @poll(end, @address_at(end, depth), closes_switch: false)
   }
 
+  has_other_tripped = @has_tripped(end.other())
   edit walk = @sweeps[Int(end)]
   if not Line.is_fed(end) {
-    walk.record_trip_on_move()
+    // If both ends tripped then they were joined, and the short could be anywhere.
+    if has_other_tripped { walk.record_trip() } else { walk.record_trip_on_move() }
   } else if has_succeeded {
     walk.record_success()
   } else {
@@ -172,8 +174,11 @@ fn Driver.ask(edit self, end: End, address: Address, closes_switch: Bool) -> Pul
 }
 
 fn Driver.check_breaker(edit self, end: End) {
-  edit walk = @sweeps[Int(end)]
-  if walk.expects_power() and not Line.is_fed(end) { walk.record_trip() }
+  if @has_tripped(end) { @sweeps[Int(end)].record_trip() }
+}
+
+fn Driver.has_tripped(self, end: End) -> Bool {
+  @sweeps[Int(end)].expects_power() and not Line.is_fed(end)
 }
 
 fn Driver.address_at(self, end: End, depth: Depth) -> Address {

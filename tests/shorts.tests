@@ -81,3 +81,16 @@ test "a short that clears before the other end gets there is forgotten" {
   rig.settle()
   expect rig.unreachable() == []
 }
+
+test "a flicker just as the two ends join isn't blamed on the stretch that joined them" {
+  var rig = Rig.running(5)
+  for (on, off) in [(4, 6), (2, 6), (2, 6), (2, 1), (1, 1), (3, 0)] {
+    rig.ring.set_cable(4, :shorted)
+    rig.run(on)
+    rig.ring.set_cable(4, :sound)
+    rig.run(off)
+  }
+
+  rig.settle()
+  expect rig.unreachable() == []
+}
