@@ -17,6 +17,13 @@ pub type Condition =
   | faulty(List<Fault>)
   | checking(List<Fault>)  // An end is still looking, so there may be more.
 
+pub fn Condition.faults(self) -> List<Fault> {
+  match self {
+    :sound => []
+    :faulty(faults) | :checking(faults) => faults
+  }
+}
+
 // How one end's walk finishes.
 internal type Finding =
   | searching

@@ -29,6 +29,7 @@ pub type Detector {
   // Every reading after this slot has been higher than the correction accounts for.
   pub readonly high_since: Size = 0,
 }
+  claim if @correction == correction_cap { @needs_service }
 
 pub fn Detector.new() -> Detector { Detector {} }
 
@@ -36,12 +37,21 @@ pub fn Detector.new() -> Detector { Detector {} }
 pub fn Detector.alarm_level(self) -> u8 { u8(clean_reading + @correction + alarm_smoke) }
 
 pub fn Detector.record_reading(edit self, reading: u8, slot: Size, dust_period: DustPeriod) {
+  claim @has_recorded(old self, reading, slot, dust_period)
+
+  // No amount of dust hides a fire.
+  claim if reading >= 85 { @is_in_alarm }
+
   @last_answer_slot = slot
   if reading >= @alarm_level() { @is_in_alarm = true }
   @track_dust(reading, slot, dust_period)
 }
 
-pub fn Detector.reset_alarm(edit self) { @is_in_alarm = false }
+pub fn Detector.reset_alarm(edit self) {
+  claim self == Detector { ..old self, is_in_alarm: false }
+
+  @is_in_alarm = false
+}
 
 fn Detector.track_dust(edit self, reading: u8, slot: Size, dust_period: DustPeriod) {
   excess = Int(reading) - clean_reading - @correction
@@ -57,4 +67,29 @@ fn Detector.track_dust(edit self, reading: u8, slot: Size, dust_period: DustPeri
 
   if @correction == correction_cap { @needs_service = true }
   if @correction <= serviced_correction { @needs_service = false }
+}
+
+// What a reading may do to a detector's record. The levels are written out, as README.md has them.
+pub spec fn Detector.has_recorded(
+  self,
+  before: Detector,
+  reading: u8,
+  slot: Int,
+  dust_period: Int,
+) -> Bool {
+  @last_answer_slot == slot
+    and @is_in_alarm == (before.is_in_alarm or reading >= 65 + before.correction)
+    and @correction <= 20
+    and @has_only_crept(before, slot, dust_period)
+}
+
+// A correction grows by one at most, after a whole dust period, and then a new period starts.
+pub spec fn Detector.has_only_crept(self, before: Detector, slot: Int, dust_period: Int) -> Bool {
+  if @correction > before.correction {
+    @correction == before.correction + 1
+      and slot - before.high_since >= dust_period
+      and @high_since == slot
+  } else {
+    @high_since == before.high_since or @high_since == slot
+  }
 }

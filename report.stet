@@ -15,13 +15,13 @@ pub fn for_crew(driver: Driver, rooms: [Text]) -> Text {
   statuses = driver.statuses()
   var lines = List<Text>()
   add_rooms(edit lines, "FIRE", statuses, rooms, status => status.is_in_alarm)
-  match driver.cable_condition() {
+
+  condition = driver.cable_condition()
+  add_faults(edit lines, condition.faults(), rooms)
+  match condition {
     :sound => lines.push("Cable: sound")
-    :faulty(faults) => add_faults(edit lines, faults, rooms)
-    :checking(faults) => {
-      add_faults(edit lines, faults, rooms)
-      lines.push("Cable: still being checked")
-    }
+    :checking(_) => lines.push("Cable: still being checked")
+    :faulty(_) => {}
   }
 
   add_rooms(edit lines, "Unreachable", statuses, rooms, status => status.contact == :unreachable)
@@ -48,6 +48,8 @@ fn add_rooms(
 }
 
 fn add_faults(edit lines: List<Text>, faults: [Fault], rooms: [Text]) {
+  proved require every fault in faults { fault.stretch <= rooms.size }
+
   for fault in faults {
     problem = match fault.kind {
       :shorted => "shorted"

@@ -51,6 +51,12 @@ pub type Driver {
   // Each end repeats this in every request, so that hushing a detector doesn't take a slot.
   hushes: [Address?; 2] = [none, none],
 } where sweeps[0].size == size and sweeps[1].size == size and (call?.from else 0) <= size
+  // Only a reset ends an alarm.
+  claim every pub method except [reset_alarms] {
+    @size == old @size and every address in 1..=@size {
+      if (old self).status(address).is_in_alarm { @status(address).is_in_alarm }
+    }
+  }
 
 // Makes a driver for detectors that are numbered from 1 to `size`, starting at end A. A dust
 // correction grows by at most one in each `dust_period` slots.
@@ -61,6 +67,23 @@ pub fn Driver.new(size: DetectorCount, dust_period: DustPeriod = slots_per_hour)
 // Does one slot's work. The two ends take turns, and a call that's heard in a turn gets the next
 // slot. A turn always follows that, so a detector that never stops calling can't stop the polling.
 pub fn Driver.step(edit self) uses wire.Line {
+  claim @slot == old @slot + 1 and @size == old @size and @dust_period == old @dust_period
+  claim Line.feed.calls.size + Line.exchange.calls.size <= 1
+
+  // What's known of a detector only changes when a checked answer comes from it.
+  claim every address in 1..=@size {
+    @detectors[address] == (old @detectors)[address]
+      or any Line.exchange(_, _) returned currents {
+        wire.reading_in(currents.pulses(), address) is some(reading)
+          and @detectors[address].has_recorded(
+            (old @detectors)[address],
+            reading,
+            @slot,
+            @dust_period,
+          )
+      }
+  }
+
   @slot += 1
   if @call.take() is some(call) { @answer_call(call) } else { @take_turn() }
   @check_breaker(:a)
@@ -69,6 +92,11 @@ pub fn Driver.step(edit self) uses wire.Line {
 
 // Clears every alarm. A detector that still has smoke raises its alarm again.
 pub fn Driver.reset_alarms(edit self) {
+  claim @size == old @size
+  claim every address in 1..=@size {
+    @status(address) == Status { ..(old self).status(address), is_in_alarm: false }
+  }
+
   for edit known in @detectors { known.reset_alarm() }
   @hushes = [none, none]
 }
@@ -80,10 +108,21 @@ pub fn Driver.retest_shorts(edit self) {
 }
 
 // Lists every installed detector, in cable order.
-pub fn Driver.statuses(self) -> List<Status> { List.filled_by(@size, index => @status(index + 1)) }
+pub fn Driver.statuses(self) -> List<Status> {
+  claim result.size == @size and every index, status in result { status == @status(index + 1) }
+
+  List.filled_by(@size, index => @status(index + 1))
+}
 
 pub fn Driver.status(self, address: Address) -> Status {
   require address <= @size
+
+  spec record = @detectors[address]
+  claim result.address == address and result.is_in_alarm == record.is_in_alarm
+  claim (result.contact == :answering)
+    == (record.last_answer_slot is some(slot) and @slot - slot <= 16 * (@size + 2))
+  claim result.correction == record.correction and result.correction <= 20
+  claim if result.correction == 20 { result.needs_service }
 
   known = @detectors[address]
   is_answering = known.last_answer_slot is some(slot) and @slot - slot <= @silence_limit()
@@ -96,9 +135,15 @@ pub fn Driver.status(self, address: Address) -> Status {
   }
 }
 
-pub fn Driver.has_alarm(self) -> Bool { @detectors[1..@size + 1].any(known => known.is_in_alarm) }
+pub fn Driver.has_alarm(self) -> Bool {
+  claim result == any address in 1..=@size { @status(address).is_in_alarm }
+
+  @detectors[1..@size + 1].any(known => known.is_in_alarm)
+}
 
 pub fn Driver.cable_condition(self) -> Condition {
+  claim every fault in result.faults() { fault.stretch <= @size }
+
   cable.diagnose(@sweeps[Int(End.a)].finding(:a), @sweeps[Int(End.b)].finding(:b))
 }
 
