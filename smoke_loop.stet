@@ -84,6 +84,19 @@ pub fn Driver.step(edit self) uses wire.Line {
       }
   }
 
+  // A fire on the line gets a slot nearer to being latched. proved.stet adds those up.
+  claim every end: End {
+    every address in 1..=@size {
+      if (old self).is_powering(end)
+          and line_shows_fire(end, address, (old self).status(address).correction) {
+        @status(address).is_in_alarm
+          or (@is_powering(end)
+            and @status(address).correction == (old self).status(address).correction
+            and @slots_until_asked(end, address) < (old self).slots_until_asked(end, address))
+      }
+    }
+  }
+
   @slot += 1
   if @call.take() is some(call) { @answer_call(call) } else { @take_turn() }
   @check_breaker(:a)
@@ -236,4 +249,29 @@ fn Driver.depth_of(self, end: End, address: Address) -> Depth {
   require address <= @size
 
   if end == :a { address } else { @size + 1 - address }
+}
+
+// The rest is for the claims, and is never compiled.
+
+pub spec fn Driver.is_powering(self, end: End) -> Bool { @sweeps[Int(end)].expects_power() }
+
+// What a line does while a detector has a fire: the end that powers it stays on and hears its call,
+// it answers that end when asked, and any reading that comes from it is a fire.
+pub spec fn line_shows_fire(end: End, address: Address, correction: Int) -> Bool {
+  (every Line.is_fed(asked) returned is_fed { asked != end or is_fed })
+    and every Line.exchange(from, frame) returned currents {
+      pulses = currents.pulses()
+      is_asked = Request.from_frame(frame)?.to == address
+      (from != end or wire.caller_in(pulses) == address)
+        and match wire.reading_in(pulses, address) {
+          some(reading) => reading >= 65 + correction
+          none => not (from == end and is_asked)
+        }
+    }
+}
+
+// The most slots that can pass until a detector that's calling at an end is asked for its reading.
+pub spec fn Driver.slots_until_asked(self, end: End, address: Address) -> Int {
+  if @call == (Call { end, from: address }) { return 1 }
+  (if @call is none { 0 } else { 1 }) + (if @turn == end { 2 } else { 4 })
 }

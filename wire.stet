@@ -58,6 +58,8 @@ pub fn End.other(self) -> End {
 
 // The bytes are, from the highest: address, switch, call level, hush, and two of check.
 pub fn Request.frame(self) -> u64 {
+  claim Request.from_frame(result) == self
+
   body = (u32(@to) << 24)
     | (u32(Int(@closes_switch)) << 16)
     | (u32(@call_level) << 8)
