@@ -48,7 +48,7 @@ pub fn Detector.record_reading(edit self, reading: u8, slot: Size, dust_period: 
 }
 
 pub fn Detector.reset_alarm(edit self) {
-  claim self == Detector { ..old self, is_in_alarm: false }
+  claim @is_reset_of(old self)
 
   @is_in_alarm = false
 }
@@ -92,4 +92,8 @@ pub spec fn Detector.has_only_crept(self, before: Detector, slot: Int, dust_peri
   } else {
     @high_since == before.high_since or @high_since == slot
   }
+}
+
+pub spec fn Detector.is_reset_of(self, before: Detector) -> Bool {
+  self == Detector { ..before, is_in_alarm: false }
 }

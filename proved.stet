@@ -18,3 +18,39 @@ pub fn fire_is_latched_in_five_slots(edit driver: Driver, end: End, address: Add
   driver.step()
   driver.step()
 }
+
+// A correction gains one for each dust period at most, however the readings go.
+pub fn dust_correction_only_creeps(edit driver: Driver, address: Address, slots: Size) {
+  require address <= driver.size
+
+  spec start = (old driver).slot
+  spec first = (old driver).status(address).correction
+  claim (driver.status(address).correction - first - 1) * driver.dust_period <= slots
+
+  for passed in 0..slots {
+    invariant driver.slot == start + passed and address <= driver.size
+    invariant if driver.status(address).correction > first {
+      start + (driver.status(address).correction - first - 1) * driver.dust_period
+        <= driver.high_since(address)
+        <= driver.slot
+    }
+
+    driver.step()
+  }
+}
+
+pub proof fn an_answer_and_a_call_are_both_read(asked: Address, reading: u8, caller: Address) {
+  spec pulses = wire.answer_pulses(asked, reading) | wire.call_pulses(caller)
+  claim wire.reading_in(pulses, asked) == reading and wire.caller_in(pulses) == caller
+}
+
+pub proof fn silence_is_no_answer(asked: Address) { claim wire.reading_in(0, asked) is none }
+
+// Noise in up to three windows can lose an answer, but can't change it.
+pub proof fn light_noise_changes_no_reading(asked: Address, reading: u8, noise: u32) {
+  require noise.count_ones() <= 3
+
+  claim if wire.reading_in(wire.answer_pulses(asked, reading) ^ noise, asked) is some(heard) {
+    heard == reading
+  }
+}

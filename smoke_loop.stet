@@ -51,6 +51,10 @@ pub type Driver {
   // Each end repeats this in every request, so that hushing a detector doesn't take a slot.
   hushes: [Address?; 2] = [none, none],
 } where sweeps[0].size == size and sweeps[1].size == size and (call?.from else 0) <= size
+  claim every hush in @hushes {
+    if hush is some(address) { @detectors[address].is_in_alarm }
+  }
+
   // Only a reset ends an alarm.
   claim every pub method except [reset_alarms] {
     @size == old @size and every address in 1..=@size {
@@ -61,6 +65,17 @@ pub type Driver {
 // Makes a driver for detectors that are numbered from 1 to `size`, starting at end A. A dust
 // correction grows by at most one in each `dust_period` slots.
 pub fn Driver.new(size: DetectorCount, dust_period: DustPeriod = slots_per_hour) -> Driver {
+  claim result.size == size and result.dust_period == dust_period
+  claim every address in 1..=size {
+    result.status(address) == Status {
+      address,
+      contact: :unreachable,
+      is_in_alarm: false,
+      correction: 0,
+      needs_service: false,
+    }
+  }
+
   Driver { size, dust_period, sweeps: [Sweep(size); 2] }
 }
 
@@ -68,6 +83,7 @@ pub fn Driver.new(size: DetectorCount, dust_period: DustPeriod = slots_per_hour)
 // slot. A turn always follows that, so a detector that never stops calling can't stop the polling.
 pub fn Driver.step(edit self) uses wire.Line {
   claim @slot == old @slot + 1 and @size == old @size and @dust_period == old @dust_period
+  claim terminates
   claim Line.feed.calls.size + Line.exchange.calls.size <= 1
 
   // What's known of a detector only changes when a checked answer comes from it.
@@ -82,6 +98,24 @@ pub fn Driver.step(edit self) uses wire.Line {
             @dust_period,
           )
       }
+  }
+
+  // No checked reading is dropped.
+  claim every Line.exchange(_, frame) returned currents {
+    Request.from_frame(frame) is some(request)
+      and if wire.reading_in(currents.pulses(), request.to) is some(reading) {
+        @detectors[request.to].has_recorded(
+          (old @detectors)[request.to],
+          reading,
+          @slot,
+          @dust_period,
+        )
+      }
+  }
+
+  claim before Line.feed(end) { (old @sweeps)[Int(end)].short != 0 }
+  claim before Line.exchange(end, frame) {
+    Request.from_frame(frame) is some(request) and (old self).may_send(end, request)
   }
 
   // A fire on the line gets a slot nearer to being latched. proved.stet adds those up.
@@ -105,10 +139,8 @@ pub fn Driver.step(edit self) uses wire.Line {
 
 // Clears every alarm. A detector that still has smoke raises its alarm again.
 pub fn Driver.reset_alarms(edit self) {
-  claim @size == old @size
-  claim every address in 1..=@size {
-    @status(address) == Status { ..(old self).status(address), is_in_alarm: false }
-  }
+  claim @size == old @size and @slot == old @slot and @dust_period == old @dust_period
+  claim every address in 1..=@size { @detectors[address].is_reset_of((old @detectors)[address]) }
 
   for edit known in @detectors { known.reset_alarm() }
   @hushes = [none, none]
@@ -117,6 +149,8 @@ pub fn Driver.reset_alarms(edit self) {
 // Tries the shorted stretches again, for when the crew has mended one. If a short is still there,
 // its half of the ring loses power twice while it's bracketed again.
 pub fn Driver.retest_shorts(edit self) {
+  claim identical(self, Driver { ..old self, sweeps: @sweeps })
+
   for edit walk in @sweeps { walk.forget_short() }
 }
 
@@ -254,6 +288,20 @@ fn Driver.depth_of(self, end: End, address: Address) -> Depth {
 // The rest is for the claims, and is never compiled.
 
 pub spec fn Driver.is_powering(self, end: End) -> Bool { @sweeps[Int(end)].expects_power() }
+
+pub spec fn Driver.high_since(self, address: Address) -> Int { @detectors[address].high_since }
+
+// A request never keeps a new fire from calling, and never powers a stretch that its end has
+// blamed.
+spec fn Driver.may_send(self, end: End, request: Request) -> Bool {
+  stretch_beyond = if end == :a { request.to } else { request.to - 1 }
+  request.to <= @size
+    and request.call_level == 65 + @status(request.to).correction
+    and (if request.hush is some(address) { @detectors[address].is_in_alarm })
+    and if request.closes_switch and @sweeps[Int(end)].short is some(depth) {
+      stretch_beyond != if end == :a { depth } else { @size - depth }
+    }
+}
 
 // What a line does while a detector has a fire: the end that powers it stays on and hears its call,
 // it answers that end when asked, and any reading that comes from it is a fire.

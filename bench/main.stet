@@ -28,10 +28,17 @@ fn record() -> Recording {
   }
 }
 
+// The claim is here and not on `step`, where it would bind every user's provider of Line too.
+fn run_a_day(edit driver: Driver) {
+  claim never allocates
+
+  for _ in 0..slots { driver.step() }
+}
+
 fn time_a_day(title: Str) {
   var driver = Driver(max_detectors)
   start = Clock.monotonic()
-  for _ in 0..slots { driver.step() }
+  run_a_day(edit driver)
   nanoseconds = (Clock.monotonic() - start).micros() * 1000 / slots
   answering = driver.statuses().count(status => status.contact == :answering)
   Console.print("{title}: {nanoseconds} ns a slot, with {answering} answering")
