@@ -70,3 +70,15 @@ test "a mended break clears by itself, and a mended short needs a retest" {
   rig.settle()
   expect rig.driver.cable_condition() == :sound
 }
+
+test "on the smallest and largest rings, a fault is placed within the silence limit" {
+  (size, stretch) = each((1, 0), (1, 1), (255, 0), (255, 1), (255, 128), (255, 254), (255, 255))
+  is_short = each(false, true)
+  var rig = Rig(size)
+  rig.run(5 * (size + 2))
+  expect rig.driver.cable_condition() == :sound
+  rig.ring.set_cable(stretch, if is_short { :shorted } else { :broken })
+  rig.run(rig.driver.silence_limit())
+  fault = Fault { stretch, kind: if is_short { :shorted } else { :broken } }
+  expect rig.driver.cable_condition() == :faulty([fault]) and rig.unreachable() == []
+}

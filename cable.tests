@@ -1,0 +1,6 @@
+// The simulator has no such fault, but a drill can make one.
+test "a cut with one shorted stub is one short" {
+  short = Condition.faulty([Fault { stretch: 3, kind: :shorted }])
+  expect diagnose(:silence_at(3), :short_at(3)) == short
+  expect diagnose(:short_at(3), :silence_at(3)) == short
+}
