@@ -7,11 +7,13 @@ SPEC.md is a short brief, so these were decided here. The owner may want other a
 - It doesn't say when a short is tried again. Here that waits until the crew asks, because trying a
   short that's still there blacks out that half of the ring for a moment.
 - It doesn't say that anything is saved, so a new driver starts with no alarms and no corrections.
+- It has no notice for a detector that never stops calling. Such a detector is listed as answering,
+  and fires at lower addresses are found by routine polling.
 
 ## Rules that must always hold
 1. An alarm stays on until someone resets it, whatever happens to the cable.
 2. A fire in a room that the driver can reach raises the alarm within a fixed number of slots,
-   however many detectors the ring has.
+   however many detectors the ring has. README.md gives the number, and what can add to it.
 3. Dust correction never exceeds its cap and only creeps up, so it can't hide a slow fire.
 4. A detector whose correction reaches the cap gets a service notice.
 5. Every installed detector is listed as answering or unreachable, and one that has gone quiet
