@@ -29,7 +29,8 @@ SPEC.md is a short brief, so these were decided here. The owner may want other a
 - A break is reported once two passes in a row stop there, and is taken back by itself when mended.
 - One checked reading is enough for an alarm. A reset clears them all, even of unreachable detectors.
 - A correction grows by one after a whole dust period of higher readings, and never during an alarm.
-  It falls by one with each lower reading.
+  The period starts at the first such reading, and starts again if the detector becomes unreachable.
+- A correction falls by one with each lower reading.
 - A service notice clears by itself once cleaning has brought the correction down to half its cap.
 - A detector calls at the alarm level that its last poll sent it. Just after its correction has
   fallen that's one too high, so a fire of exactly that strength waits for its next poll.

@@ -21,14 +21,20 @@ pub type Correction = Int where 0 <= it <= correction_cap
 // How many slots it takes for a correction to grow by one.
 pub type DustPeriod = Int where it >= 1
 
+// Both are in slots. Readings that are further apart than the silence limit say nothing about the
+// time between them.
+pub data Timing { dust_period: DustPeriod, silence_limit: Size }
+
 pub type Detector {
   pub readonly last_answer_slot: Size? = none,
   pub readonly is_in_alarm: Bool = false,
   pub readonly correction: Correction = 0,
   pub readonly needs_service: Bool = false,
-  // Every reading after this slot has been higher than the correction accounts for.
-  pub readonly high_since: Size = 0,
+  // When the current dust period began. The reading in that slot, and every one since, has been
+  // higher than the correction accounts for, with no silence between them.
+  pub readonly high_since: Size? = none,
 }
+  claim if @is_in_alarm { @high_since is none }
   claim if @correction == correction_cap { @needs_service }
 
 pub fn Detector.new() -> Detector { Detector {} }
@@ -36,15 +42,24 @@ pub fn Detector.new() -> Detector { Detector {} }
 // The lowest reading that's a fire.
 pub fn Detector.alarm_level(self) -> u8 { u8(clean_reading + @correction + alarm_smoke) }
 
-pub fn Detector.record_reading(edit self, reading: u8, slot: Size, dust_period: DustPeriod) {
-  claim @has_recorded(old self, reading, slot, dust_period)
+pub fn Detector.is_answering(self, slot: Size, timing: Timing) -> Bool {
+  @last_answer_slot is some(last) and slot - last <= timing.silence_limit
+}
+
+pub fn Detector.record_reading(edit self, reading: u8, slot: Size, timing: Timing) {
+  claim @has_recorded(old self, reading, slot, timing)
 
   // No amount of dust hides a fire.
   claim if reading >= 85 { @is_in_alarm }
 
+  if not @is_answering(slot, timing) { @high_since = none }
   @last_answer_slot = slot
-  if reading >= @alarm_level() { @is_in_alarm = true }
-  @track_dust(reading, slot, dust_period)
+  if reading >= @alarm_level() {
+    @high_since = none
+    @is_in_alarm = true
+  }
+
+  @track_dust(reading, slot, timing.dust_period)
 }
 
 pub fn Detector.reset_alarm(edit self) {
@@ -56,41 +71,58 @@ pub fn Detector.reset_alarm(edit self) {
 fn Detector.track_dust(edit self, reading: u8, slot: Size, dust_period: DustPeriod) {
   excess = Int(reading) - clean_reading - @correction
   if excess <= 0 or @is_in_alarm {
-    @high_since = slot
+    @high_since = none
 
     // Even a fall is one step at a time, so that one stray reading can't undo days of tracking.
     if excess < 0 and @correction > 0 { @correction -= 1 }
-  } else if slot - @high_since >= dust_period and @correction < correction_cap {
+  } else if @high_since is some(start) {
+    if slot - start >= dust_period and @correction < correction_cap {
+      @correction += 1
+      @high_since = if excess > 1 { slot } else { none }
+    }
+  } else {
     @high_since = slot
-    @correction += 1
   }
 
   if @correction == correction_cap { @needs_service = true }
   if @correction <= serviced_correction { @needs_service = false }
 }
 
-// What a reading may do to a detector's record. The levels are written out, as README.md has them.
+// What a reading does to a detector's record. The levels are written out, as README.md has them.
 pub spec fn Detector.has_recorded(
   self,
   before: Detector,
   reading: u8,
   slot: Int,
-  dust_period: Int,
+  timing: Timing,
 ) -> Bool {
   @last_answer_slot == slot
     and @is_in_alarm == (before.is_in_alarm or reading >= 65 + before.correction)
     and @correction <= 20
-    and @has_only_crept(before, slot, dust_period)
+    and @has_followed_dust(before, reading, slot, timing)
+    and @needs_service == (@correction == 20 or (before.needs_service and @correction > 10))
 }
 
-// A correction grows by one at most, after a whole dust period, and then a new period starts.
-pub spec fn Detector.has_only_crept(self, before: Detector, slot: Int, dust_period: Int) -> Bool {
-  if @correction > before.correction {
+// A correction grows by one when a whole dust period of higher readings ends, and then a new period
+// starts. An alarm, a silence or any other reading ends a period early.
+pub spec fn Detector.has_followed_dust(
+  self,
+  before: Detector,
+  reading: u8,
+  slot: Int,
+  timing: Timing,
+) -> Bool {
+  is_high = reading > 25 + before.correction and not @is_in_alarm
+  follows_on = before.last_answer_slot is some(last) and slot - last <= timing.silence_limit
+  start = if follows_on { before.high_since else slot } else { slot }
+  if not is_high {
+    falls = reading < 25 + before.correction and before.correction > 0
+    @high_since is none and @correction == before.correction - (if falls { 1 } else { 0 })
+  } else if slot - start >= timing.dust_period and before.correction < 20 {
     @correction == before.correction + 1
-      and slot - before.high_since >= dust_period
-      and @high_since == slot
+      and if reading > 25 + @correction { @high_since == slot } else { @high_since is none }
   } else {
-    @high_since == before.high_since or @high_since == slot
+    @correction == before.correction and @high_since == start
   }
 }
 

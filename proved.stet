@@ -31,8 +31,31 @@ pub fn dust_correction_only_creeps(edit driver: Driver, address: Address, slots:
     invariant driver.slot == start + passed and address <= driver.size
     invariant if driver.status(address).correction > first {
       start + (driver.status(address).correction - first - 1) * driver.dust_period
-        <= driver.high_since(address)
+        <= (driver.high_since(address) else driver.slot)
         <= driver.slot
+    }
+
+    driver.step()
+  }
+}
+
+// A correction can't grow for a whole dust period after any moment when its detector was
+// unreachable, was in alarm, or had last read no more than the correction accounts for.
+pub fn dust_period_starts_again(edit driver: Driver, address: Address, slots: Size) {
+  require address <= driver.size and slots <= driver.dust_period
+  proved require driver.status(address).contact == :unreachable
+    or driver.status(address).is_in_alarm
+    or driver.high_since(address) is none
+
+  spec start = (old driver).slot
+  spec first = (old driver).status(address).correction
+  claim driver.status(address).correction <= first
+
+  for passed in 0..slots {
+    invariant driver.slot == start + passed and address <= driver.size
+    invariant slots <= driver.dust_period and driver.status(address).correction <= first
+    invariant if driver.high_since(address) is some(since) {
+      since > start or driver.status(address).contact == :unreachable
     }
 
     driver.step()

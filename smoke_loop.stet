@@ -7,7 +7,7 @@ pub module
 must only panic explicitly
 
 import ./cable { Condition }
-import ./detector { Detector }
+import ./detector { Detector, Timing }
 import ./sweep { Depth, Sweep }
 import ./wire { Address, DetectorCount, End, Line, Pulses, Request }
 
@@ -91,12 +91,7 @@ pub fn Driver.step(edit self) uses wire.Line {
     @detectors[address] == (old @detectors)[address]
       or any Line.exchange(_, _) returned currents {
         wire.reading_in(currents.pulses(), address) is some(reading)
-          and @detectors[address].has_recorded(
-            (old @detectors)[address],
-            reading,
-            @slot,
-            @dust_period,
-          )
+          and @detectors[address].has_recorded((old @detectors)[address], reading, @slot, @timing())
       }
   }
 
@@ -104,12 +99,7 @@ pub fn Driver.step(edit self) uses wire.Line {
   claim every Line.exchange(_, frame) returned currents {
     Request.from_frame(frame) is some(request)
       and if wire.reading_in(currents.pulses(), request.to) is some(reading) {
-        @detectors[request.to].has_recorded(
-          (old @detectors)[request.to],
-          reading,
-          @slot,
-          @dust_period,
-        )
+        @detectors[request.to].has_recorded((old @detectors)[request.to], reading, @slot, @timing())
       }
   }
 
@@ -172,10 +162,9 @@ pub fn Driver.status(self, address: Address) -> Status {
   claim if result.correction == 20 { result.needs_service }
 
   known = @detectors[address]
-  is_answering = known.last_answer_slot is some(slot) and @slot - slot <= @silence_limit()
   Status {
     address,
-    contact: if is_answering { :answering } else { :unreachable },
+    contact: if known.is_answering(@slot, @timing()) { :answering } else { :unreachable },
     is_in_alarm: known.is_in_alarm,
     correction: known.correction,
     needs_service: known.needs_service,
@@ -197,6 +186,10 @@ pub fn Driver.cable_condition(self) -> Condition {
 // A detector is unreachable once it hasn't answered for more than this many slots. That allows for
 // two of the slowest passes, so that a tripped breaker alone doesn't list anything.
 pub fn Driver.silence_limit(self) -> Size { 16 * (@size + 2) }
+
+fn Driver.timing(self) -> Timing {
+  Timing { dust_period: @dust_period, silence_limit: @silence_limit() }
+}
 
 fn Driver.take_turn(edit self) {
   end = @turn
@@ -258,7 +251,7 @@ fn Driver.ask(edit self, end: End, address: Address, closes_switch: Bool) -> Pul
 
   pulses = Line.exchange(end, request.frame()).pulses()
   if wire.reading_in(pulses, address) is some(reading) {
-    @detectors[address].record_reading(reading, @slot, @dust_period)
+    @detectors[address].record_reading(reading, @slot, @timing())
     @sweeps[Int(end.other())].record_heard_from_far_side(@depth_of(end.other(), address))
   }
 
@@ -289,7 +282,7 @@ fn Driver.depth_of(self, end: End, address: Address) -> Depth {
 
 pub spec fn Driver.is_powering(self, end: End) -> Bool { @sweeps[Int(end)].expects_power() }
 
-pub spec fn Driver.high_since(self, address: Address) -> Int { @detectors[address].high_since }
+pub spec fn Driver.high_since(self, address: Address) -> Size? { @detectors[address].high_since }
 
 // A request never keeps a new fire from calling, and never powers a stretch that its end has
 // blamed.

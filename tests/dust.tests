@@ -1,3 +1,4 @@
+import ../smoke_loop { alarm_slots }
 import ./rig { Rig }
 
 const period = 50
@@ -79,4 +80,44 @@ test "a correction is kept while its detector is cut off" {
   rig.settle()
   expect rig.unreachable() == [2]
   expect rig.driver.status(2).correction == 20 and rig.driver.status(2).needs_service
+}
+
+test "time that a detector spent cut off doesn't count as a dust period" {
+  var rig = Rig(3, period)
+  rig.settle()
+  rig.ring.set_cable(1, :broken)
+  rig.ring.set_cable(2, :broken)
+  rig.run(period)
+  rig.ring.set_smoke(2, 39)
+  rig.ring.set_cable(1, :sound)
+  rig.run(period)
+  expect rig.driver.status(2).correction == 0
+  rig.ring.set_smoke(2, 40)
+  rig.run(alarm_slots)
+  expect rig.alarms() == [2]
+}
+
+test "higher readings on both sides of a silence don't make a dust period" {
+  long_period = 200
+  var rig = Rig(3, long_period)
+  rig.ring.set_dust(2, 5)
+  rig.run(long_period - 10)
+  rig.ring.set_health(2, :mute)
+  rig.run(rig.driver.silence_limit() + 1)
+  expect rig.unreachable() == [2]
+  rig.ring.set_health(2, :working)
+  rig.run(long_period)
+  expect rig.driver.status(2).correction == 0
+  rig.run(20)
+  expect rig.driver.status(2).correction == 1
+}
+
+test "a detector that's first heard late starts its dust period then" {
+  var rig = Rig(3, period)
+  rig.ring.set_health(2, :dead)
+  rig.ring.set_dust(2, 5)
+  rig.run(3 * period)
+  rig.ring.set_health(2, :working)
+  rig.run(period)
+  expect rig.unreachable() == [] and rig.driver.status(2).correction == 0
 }
