@@ -30,7 +30,6 @@ SPEC.md is a short brief, so these were decided here. The owner may want other a
 - One checked reading is enough for an alarm. A reset clears them all, even of unreachable detectors.
 - A correction grows by one after a whole dust period of higher readings, and never during an alarm.
   The period starts at the first such reading, and starts again if the detector becomes unreachable.
-- A correction falls by one with each lower reading.
+- A correction falls by one with each lower reading in a row, from the second on. The poll between
+  gives the detector its new level first, so that it calls for any fire.
 - A service notice clears by itself once cleaning has brought the correction down to half its cap.
-- A detector calls at the alarm level that its last poll sent it. Just after its correction has
-  fallen that's one too high, so a fire of exactly that strength waits for its next poll.

@@ -33,6 +33,8 @@ pub type Detector {
   // When the current dust period began. The reading in that slot, and every one since, has been
   // higher than the correction accounts for, with no silence between them.
   pub readonly high_since: Size? = none,
+  // Its last reading was lower than the correction accounts for, so the next may bring that down.
+  pub readonly is_falling: Bool = false,
 }
   claim if @is_in_alarm { @high_since is none }
   claim if @correction == correction_cap { @needs_service }
@@ -41,6 +43,10 @@ pub fn Detector.new() -> Detector { Detector {} }
 
 // The lowest reading that's a fire.
 pub fn Detector.alarm_level(self) -> u8 { u8(clean_reading + @correction + alarm_smoke) }
+
+// The reading at which the detector is told to call. This comes down one poll before the correction
+// does, or a fire at the new alarm level would have to wait for a routine poll.
+pub fn Detector.call_level(self) -> u8 { @alarm_level() - u8(Int(@is_falling)) }
 
 pub fn Detector.is_answering(self, slot: Size, timing: Timing) -> Bool {
   @last_answer_slot is some(last) and slot - last <= timing.silence_limit
@@ -74,7 +80,7 @@ fn Detector.track_dust(edit self, reading: u8, slot: Size, dust_period: DustPeri
     @high_since = none
 
     // Even a fall is one step at a time, so that one stray reading can't undo days of tracking.
-    if excess < 0 and @correction > 0 { @correction -= 1 }
+    if excess < 0 and @is_falling and @correction > 0 { @correction -= 1 }
   } else if @high_since is some(start) {
     if slot - start >= dust_period and @correction < correction_cap {
       @correction += 1
@@ -84,6 +90,7 @@ fn Detector.track_dust(edit self, reading: u8, slot: Size, dust_period: DustPeri
     @high_since = slot
   }
 
+  @is_falling = @correction > 0 and reading < clean_reading + @correction
   if @correction == correction_cap { @needs_service = true }
   if @correction <= serviced_correction { @needs_service = false }
 }
@@ -100,6 +107,7 @@ pub spec fn Detector.has_recorded(
     and @is_in_alarm == (before.is_in_alarm or reading >= 65 + before.correction)
     and @correction <= 20
     and @has_followed_dust(before, reading, slot, timing)
+    and @is_falling == (@correction > 0 and reading < 25 + @correction)
     and @needs_service == (@correction == 20 or (before.needs_service and @correction > 10))
 }
 
@@ -116,7 +124,7 @@ pub spec fn Detector.has_followed_dust(
   follows_on = before.last_answer_slot is some(last) and slot - last <= timing.silence_limit
   start = if follows_on { before.high_since else slot } else { slot }
   if not is_high {
-    falls = reading < 25 + before.correction and before.correction > 0
+    falls = reading < 25 + before.correction and before.is_falling and before.correction > 0
     @high_since is none and @correction == before.correction - (if falls { 1 } else { 0 })
   } else if slot - start >= timing.dust_period and before.correction < 20 {
     @correction == before.correction + 1

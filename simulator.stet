@@ -86,6 +86,14 @@ pub fn Ring.has_power(self, address: Address) -> Bool {
   @is_powered_by(:a, address) or @is_powered_by(:b, address)
 }
 
+// Whether a detector would call for attention if it heard a request now.
+pub fn Ring.is_calling(self, address: Address) -> Bool {
+  require address <= @size()
+
+  detector = @detectors[address - 1]
+  @has_power(address) and detector.health is :working | :babbling and detector.is_calling()
+}
+
 pub Ring is Line {
   fn feed(edit self, end: End) {
     @terminals[Int(end)].is_fed = true

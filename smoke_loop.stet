@@ -86,11 +86,12 @@ pub fn Driver.step(edit self) uses wire.Line {
   claim terminates
   claim Line.feed.calls.size + Line.exchange.calls.size <= 1
 
-  // What's known of a detector only changes when a checked answer comes from it.
+  // What's known of a detector only changes when it's asked, and a checked answer comes from it.
   claim every address in 1..=@size {
     @detectors[address] == (old @detectors)[address]
-      or any Line.exchange(_, _) returned currents {
-        wire.reading_in(currents.pulses(), address) is some(reading)
+      or any Line.exchange(_, frame) returned currents {
+        Request.from_frame(frame)?.to == address
+          and wire.reading_in(currents.pulses(), address) is some(reading)
           and @detectors[address].has_recorded((old @detectors)[address], reading, @slot, @timing())
       }
   }
@@ -106,6 +107,13 @@ pub fn Driver.step(edit self) uses wire.Line {
   claim before Line.feed(end) { (old @sweeps)[Int(end)].short != 0 }
   claim before Line.exchange(end, frame) {
     Request.from_frame(frame) is some(request) and (old self).may_send(end, request)
+  }
+
+  // No detector is left holding a level that would keep a fire from calling. The level that's sent
+  // still suits the correction afterwards, and one only falls when a request has got through.
+  claim every Line.exchange(_, frame) returned _ {
+    Request.from_frame(frame) is some(request)
+      and request.call_level <= 65 + @status(request.to).correction
   }
 
   // A fire on the line gets a slot nearer to being latched. proved.stet adds those up.
@@ -245,7 +253,7 @@ fn Driver.ask(edit self, end: End, address: Address, closes_switch: Bool) -> Pul
   request = Request {
     to: address,
     closes_switch,
-    call_level: @detectors[address].alarm_level(),
+    call_level: @detectors[address].call_level(),
     hush: @hushes[Int(end)],
   }
 
@@ -289,7 +297,8 @@ pub spec fn Driver.high_since(self, address: Address) -> Size? { @detectors[addr
 spec fn Driver.may_send(self, end: End, request: Request) -> Bool {
   stretch_beyond = if end == :a { request.to } else { request.to - 1 }
   request.to <= @size
-    and request.call_level == 65 + @status(request.to).correction
+    and request.call_level
+      == 65 + @status(request.to).correction - Int(@detectors[request.to].is_falling)
     and (if request.hush is some(address) { @detectors[address].is_in_alarm })
     and if request.closes_switch and @sweeps[Int(end)].short is some(depth) {
       stretch_beyond != if end == :a { depth } else { @size - depth }

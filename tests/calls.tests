@@ -63,6 +63,17 @@ test "a dusty detector doesn't call, so it can't drown out a fire" {
   expect rig.alarms() == [10]
 }
 
+test "a fire at the new level is heard at any moment while a correction falls" {
+  var rig = Rig(20, 40)
+  rig.ring.set_dust(3, 4)
+  rig.run(400)
+  expect rig.driver.status(3).correction == 4
+  rig.ring.set_dust(3, 0)
+  rig.run(each(0..120))
+  rig.ring.set_smoke(3, u8(40 + rig.driver.status(3).correction))
+  _ = rig.slots_until_alarm(3, alarm_slots)
+}
+
 test "a caller whose answer is lost is asked again" {
   var rig = Rig(40)
   rig.run(402)

@@ -73,6 +73,19 @@ test "a service notice lasts until the detector is properly clean" {
   expect rig.driver.status(2).correction == 10 and not rig.driver.status(2).needs_service
 }
 
+test "one stray low reading leaves the correction alone, and each one after it takes one off" {
+  var rig = dusty(20)
+  rig.ring.set_cable(3, :broken)
+  rig.settle()
+  rig.ring.set_dust(2, 0)
+
+  // End A now polls this detector once in every 6 slots.
+  for polls in 1..=21 {
+    rig.run(6)
+    expect rig.driver.status(2).correction == 21 - polls
+  }
+}
+
 test "a correction is kept while its detector is cut off" {
   var rig = dusty(20)
   rig.ring.set_cable(1, :shorted)

@@ -1,0 +1,94 @@
+// Starts a fire at every moment of a generated history, and times how long its alarm takes.
+
+import ../simulator { Noise }
+import ../smoke_loop { alarm_slots }
+import ../wire { Address, DetectorCount }
+import ./history { Dust, History, ShortPeriod, SmallSize, Trial }
+
+// Gives a room the least smoke that's a fire there.
+fn Trial.start_fire(edit self, room: Address) {
+  smoke = 40 + @rig.driver.status(room).correction - @rooms[room].dust
+  @apply(:smoke(room, u8(max(smoke, 0))))
+}
+
+// The limit in README.md, given the higher addresses that have called since the fire started.
+fn Trial.slots_allowed(self, rivals: List<Int>) -> Int {
+  if rivals.all(rival => @rooms[rival].health != :babbling) { return alarm_slots + 4 * rivals.size }
+
+  // One pass, in which a mute detector and the edge of a break are each tried three times.
+  4 * (@size + 2 + 2 * @rooms.count(room => room.health == :mute))
+}
+
+// Tries a fire on a copy of the trial. It's timed for as long as its detector has power.
+fn Trial.expect_fire_to_be_heard(self, room: Address) {
+  if not @can_pulse(room) or @rig.driver.status(room).is_in_alarm { return }
+  var trial = copy self, rivals = List<Int>(), slots = 0
+  trial.rig.ring.disturb(Noise {})
+  trial.start_fire(room)
+  while trial.rig.ring.has_power(room) and not trial.rig.driver.status(room).is_in_alarm {
+    for other in room + 1..=@size {
+      if trial.rig.ring.is_calling(other) { rivals.push_unique(other) }
+    }
+
+    expect slots < trial.slots_allowed(rivals)
+    trial.rig.run(1)
+    slots += 1
+  }
+}
+
+fn Trial.play_with_fires(edit self, history: History, rooms: [Address]) {
+  for (event, pause) in history {
+    @apply(event)
+    for _ in 0..pause {
+      for room in rooms { @expect_fire_to_be_heard(@room_at(room)) }
+      @rig.run(1)
+    }
+  }
+}
+
+test "a fire in any room at any moment is latched in time" (
+  size: SmallSize,
+  dust_period: ShortPeriod?,
+  history: History,
+) {
+  set_time_limit(120s)
+  var trial = Trial(size, dust_period)
+  trial.play_with_fires(history, List.filled_by(size, index => index + 1))
+}
+
+// Polling alone would soon find a fire on a small ring. This one also starts with its corrections
+// grown, so that they can fall.
+test "the limit is the same on a dusty ring of any size" (
+  size: DetectorCount,
+  dust_period: ShortPeriod,
+  dust: Dust,
+  history: History,
+  room: Address,
+) {
+  set_time_limit(120s)
+  var trial = Trial(size, dust_period)
+  trial.apply(:dust_everywhere(dust % 40))
+  trial.rig.settle()
+  trial.play_with_fires(history, [room])
+}
+
+test "once any history has died down, no other detector delays a fire" (
+  size: DetectorCount,
+  history: History,
+  address: Address,
+) {
+  set_time_limit(120s)
+  var trial = Trial(size)
+  trial.rig.settle()
+  trial.play(history)
+  for room in 1..=size {
+    if trial.rooms[room].health == :babbling { trial.apply(:health(room, :working)) }
+  }
+
+  trial.apply(:retest)
+  trial.rig.settle()
+  room = trial.room_at(address)
+  trial.start_fire(room)
+  trial.run(alarm_slots)
+  if trial.can_answer(room) { expect trial.rig.driver.status(room).is_in_alarm }
+}
