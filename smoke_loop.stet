@@ -55,6 +55,8 @@ pub type Driver {
     if hush is some(address) { @detectors[address].is_in_alarm }
   }
 
+  claim every known in @detectors { (known.last_answer_slot else 0) <= @slot }
+
   // Only a reset ends an alarm.
   claim every pub method except [reset_alarms] {
     @size == old @size and every address in 1..=@size {
@@ -116,6 +118,24 @@ pub fn Driver.step(edit self) uses wire.Line {
       and request.call_level <= 65 + @status(request.to).correction
   }
 
+  // An end repeats its hush, or its lifting of them all, until an answer shows that it got through.
+  claim every end: End {
+    @hushes[Int(end)] == (old @hushes)[Int(end)]
+      or any Line.exchange(from, frame) returned currents {
+        from == end
+          and Request.from_frame(frame) is some(request)
+          and wire.reading_in(currents.pulses(), request.to) is not none
+      }
+  }
+
+  // A call that's heard in a turn is dealt with at once, to make way for lower addresses: the
+  // caller is asked in the next slot, or else hushed by that end's next request.
+  claim every Line.exchange(end, _) returned currents {
+    if old @call is none and wire.caller_in(currents.pulses()) is some(from) and from <= @size {
+      @call == (Call { end, from }) or @hushes[Int(end)] == from
+    }
+  }
+
   // A fire on the line gets a slot nearer to being latched. proved.stet adds those up.
   claim every end: End {
     every address in 1..=@size {
@@ -139,6 +159,7 @@ pub fn Driver.step(edit self) uses wire.Line {
 pub fn Driver.reset_alarms(edit self) {
   claim @size == old @size and @slot == old @slot and @dust_period == old @dust_period
   claim every address in 1..=@size { @detectors[address].is_reset_of((old @detectors)[address]) }
+  claim every hush in @hushes { hush is none }
 
   for edit known in @detectors { known.reset_alarm() }
   @hushes = [none, none]
@@ -232,18 +253,28 @@ fn Driver.poll(edit self, end: End, address: Address, closes_switch: Bool) -> Bo
 
   // Only noise can make a call from an address that isn't installed.
   if wire.caller_in(pulses) is some(from) and from <= @size {
-    if @detectors[from].is_in_alarm { @hushes[Int(end)] = from } else { @call = Call { end, from } }
+    if @may_hush(from, address) { @hushes[Int(end)] = from } else { @call = Call { end, from } }
   }
 
-  @detectors[address].last_answer_slot == @slot
+  @has_just_answered(address)
 }
 
-// A caller is only hushed once its alarm is latched, so it calls again if its answer is lost.
 fn Driver.answer_call(edit self, call: Call) {
   require call.from <= @size
 
   _ = @ask(call.end, call.from, closes_switch: false)
-  if @detectors[call.from].is_in_alarm { @hushes[Int(call.end)] = call.from }
+  if @may_hush(call.from, asked: call.from) { @hushes[Int(call.end)] = call.from }
+}
+
+// A caller is only hushed once its alarm is latched, so it calls again if its answer is lost. And
+// only an answer shows that this slot's request got through, which may be the one that lets hushed
+// detectors call again after a reset.
+fn Driver.may_hush(self, caller: Address, asked: Address) -> Bool {
+  @detectors[caller].is_in_alarm and @has_just_answered(asked)
+}
+
+fn Driver.has_just_answered(self, address: Address) -> Bool {
+  @detectors[address].last_answer_slot == @slot
 }
 
 // Asks a detector for its reading, and records it if it comes.
@@ -299,6 +330,7 @@ spec fn Driver.may_send(self, end: End, request: Request) -> Bool {
   request.to <= @size
     and request.call_level
       == 65 + @status(request.to).correction - Int(@detectors[request.to].is_falling)
+    and request.hush == @hushes[Int(end)]
     and (if request.hush is some(address) { @detectors[address].is_in_alarm })
     and if request.closes_switch and @sweeps[Int(end)].short is some(depth) {
       stretch_beyond != if end == :a { depth } else { @size - depth }

@@ -1,5 +1,6 @@
 import ../simulator { Cable, Noise }
 import ../smoke_loop { alarm_slots }
+import ../wire
 import ./rig { Rig }
 
 // Fails if an alarm takes longer than the limit.
@@ -107,4 +108,21 @@ test "a fire that shorts the cable is latched as soon as power gets back to it" 
   rig.ring.set_cable(each(0..7), :shorted)
   rig.ring.set_smoke(address, 40)
   _ = rig.slots_until_alarm(address, 2 * 6 + alarm_slots)
+}
+
+test "noise just after a reset doesn't leave a detector hushed" {
+  var rig = Rig(40)
+  rig.ring.set_cable(20, :broken)
+  rig.ring.set_smoke(10, 40)
+  rig.ring.set_smoke(30, 40)
+  rig.run(400 + each(0..2))
+  rig.ring.set_smoke(10, 0)
+  rig.driver.reset_alarms()
+  rig.run(each(0..4))
+
+  // This loses the request that lifts the hushes, and looks like a call from across the break.
+  rig.ring.disturb(Noise { request: 1, pulses: wire.call_pulses(30) })
+  rig.run(10)
+  rig.ring.set_smoke(10, 40)
+  _ = rig.slots_until_alarm(10, alarm_slots)
 }

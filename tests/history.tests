@@ -27,6 +27,7 @@ pub type Event =
   | dust_everywhere(Dust)
   | spoil_request(Flip)
   | spoil_pulses(Flip)
+  | fake_call(Address)  // The request is lost too.
   | wait(Passes)
   | retest
   | reset
@@ -96,6 +97,9 @@ pub fn Trial.apply(edit self, event: Event) {
     :dust_everywhere(dust) => for room in 1..=@size { @apply(:dust(room, dust)) }
     :spoil_request(bit) => @rig.ring.disturb(Noise { request: u64(1) << (bit + 16) })
     :spoil_pulses(bit) => @rig.ring.disturb(Noise { pulses: u32(1) << bit })
+    :fake_call(address) => {
+      @rig.ring.disturb(Noise { request: 1, pulses: wire.call_pulses(@room_at(address)) })
+    }
     :wait(passes) => @run(passes * 2 * @size)
     :retest => @rig.driver.retest_shorts()
     :reset => @rig.driver.reset_alarms()
