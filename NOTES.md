@@ -2,13 +2,15 @@
 
 ## Open questions
 SPEC.md is a short brief, so these were decided here. The owner may want other answers.
+- Should alarms keep their fixed limit below a detector that's stuck calling? They don't today. It
+  drowns out the calls of lower addresses, so their fires wait for a routine poll, which can take
+  about 10 s on 255 detectors. No request can silence it, so closing that needs a change to the wire
+  protocol, such as letting a request choose whose call wins. For now the crew is told to replace it.
 - It names no hardware. The frames, the levels (clean air 25, alarm 40 above that, dust cap 20) and
   the 10 ms slot are this package's own, and follow no maker's protocol or fire standard.
 - It doesn't say when a short is tried again. Here that waits until the crew asks, because trying a
   short that's still there blacks out that half of the ring for a moment.
 - It doesn't say that anything is saved, so a new driver starts with no alarms and no corrections.
-- It has no notice for a detector that never stops calling. Such a detector is listed as answering,
-  and fires at lower addresses are found by routine polling.
 
 ## Rules that must always hold
 1. An alarm stays on until someone resets it, whatever happens to the cable.
@@ -33,3 +35,6 @@ SPEC.md is a short brief, so these were decided here. The owner may want other a
 - A correction falls by one with each lower reading in a row, from the second on. The poll between
   gives the detector its new level first, so that it calls for any fire.
 - A service notice clears by itself once cleaning has brought the correction down to half its cap.
+- A detector is stuck calling once three of its answers in a row come with its own call, though it
+  had no reason to call or had been hushed. The notice clears when it answers without calling. A
+  higher one that's stuck hides both of those, until it's replaced.

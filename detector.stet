@@ -5,6 +5,8 @@
 
 must not panic
 
+import ./wire { Address, Request }
+
 // What a clean detector reads in clean air.
 pub const clean_reading = 25
 
@@ -15,6 +17,11 @@ pub const correction_cap = 20
 
 // A service notice lasts until the correction is down to this, so that it doesn't flicker.
 const serviced_correction = correction_cap / 2
+
+// A call has no check, so it takes this many false ones in a row to blame the detector.
+const false_calls_when_stuck = 3
+
+type FalseCalls = Int where 0 <= it <= false_calls_when_stuck
 
 pub type Correction = Int where 0 <= it <= correction_cap
 
@@ -35,6 +42,8 @@ pub type Detector {
   pub readonly high_since: Size? = none,
   // Its last reading was lower than the correction accounts for, so the next may bring that down.
   pub readonly is_falling: Bool = false,
+  // How many answers in a row came with a call that the request had ruled out.
+  pub readonly false_calls: FalseCalls = 0,
 }
   claim if @is_in_alarm { @high_since is none }
   claim if @correction == correction_cap { @needs_service }
@@ -67,6 +76,22 @@ pub fn Detector.record_reading(edit self, reading: u8, slot: Size, timing: Timin
 
   @track_dust(reading, slot, timing.dust_period)
 }
+
+// Takes note of who was calling as this detector answered a request.
+pub fn Detector.record_caller(edit self, request: Request, reading: u8, caller: Address?) {
+  claim self == Detector { ..old self, false_calls: @false_calls }
+  claim @has_judged_call(old self, request, reading, caller)
+
+  may_call = reading >= request.call_level and request.hush != request.to
+  if caller == request.to and not may_call {
+    if not @is_stuck_calling() { @false_calls += 1 }
+  } else if (caller else 0) < request.to or not @is_stuck_calling() {
+    // A higher caller would have drowned this one out, so that doesn't end a notice.
+    @false_calls = 0
+  }
+}
+
+pub fn Detector.is_stuck_calling(self) -> Bool { @false_calls == false_calls_when_stuck }
 
 pub fn Detector.reset_alarm(edit self) {
   claim @is_reset_of(old self)
@@ -131,6 +156,21 @@ pub spec fn Detector.has_followed_dust(
       and if reading > 25 + @correction { @high_since == slot } else { @high_since is none }
   } else {
     @correction == before.correction and @high_since == start
+  }
+}
+
+// A detector is stuck after three false calls in a row, and until it's plainly not calling.
+pub spec fn Detector.has_judged_call(
+  self,
+  before: Detector,
+  request: Request,
+  reading: u8,
+  caller: Address?,
+) -> Bool {
+  if caller == request.to and (reading < request.call_level or request.hush == request.to) {
+    @false_calls == min(before.false_calls + 1, 3)
+  } else {
+    @false_calls == if before.false_calls == 3 and (caller else 0) >= request.to { 3 } else { 0 }
   }
 }
 

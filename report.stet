@@ -7,6 +7,8 @@ must only panic explicitly
 import ./cable { Fault }
 import ./smoke_loop { Driver, Status }
 
+const stuck_heading = "Stuck calling, which delays other alarms"
+
 // Returns lines of text, with the most urgent first. `rooms` has the name of each detector's room,
 // in cable order.
 pub fn for_crew(driver: Driver, rooms: [Text]) -> Text {
@@ -25,6 +27,7 @@ pub fn for_crew(driver: Driver, rooms: [Text]) -> Text {
   }
 
   add_rooms(edit lines, "Unreachable", statuses, rooms, status => status.contact == :unreachable)
+  add_rooms(edit lines, stuck_heading, statuses, rooms, status => status.is_stuck_calling)
   add_rooms(edit lines, "Needs cleaning", statuses, rooms, status => status.needs_service)
   add_rooms(edit lines, "Answering", statuses, rooms, status => status.contact == :answering)
   lines.join("\n")

@@ -33,6 +33,8 @@ pub data Status {
   correction: Correction,
   // Its correction has reached the cap, and it hasn't been cleaned since.
   needs_service: Bool,
+  // It calls without a fire and can't be hushed, so fires at lower addresses wait for their polls.
+  is_stuck_calling: Bool = false,
 }
 
 // A detector that has called for attention, and the end that heard it.
@@ -75,6 +77,7 @@ pub fn Driver.new(size: DetectorCount, dust_period: DustPeriod = slots_per_hour)
       is_in_alarm: false,
       correction: 0,
       needs_service: false,
+      is_stuck_calling: false,
     }
   }
 
@@ -102,7 +105,10 @@ pub fn Driver.step(edit self) uses wire.Line {
   claim every Line.exchange(_, frame) returned currents {
     Request.from_frame(frame) is some(request)
       and if wire.reading_in(currents.pulses(), request.to) is some(reading) {
-        @detectors[request.to].has_recorded((old @detectors)[request.to], reading, @slot, @timing())
+        known = @detectors[request.to]
+        before = (old @detectors)[request.to]
+        known.has_recorded(before, reading, @slot, @timing())
+          and known.has_judged_call(before, request, reading, wire.caller_in(currents.pulses()))
       }
   }
 
@@ -189,6 +195,8 @@ pub fn Driver.status(self, address: Address) -> Status {
     == (record.last_answer_slot is some(slot) and @slot - slot <= 16 * (@size + 2))
   claim result.correction == record.correction and result.correction <= 20
   claim if result.correction == 20 { result.needs_service }
+  claim result.needs_service == record.needs_service
+  claim result.is_stuck_calling == (record.false_calls == 3)
 
   known = @detectors[address]
   Status {
@@ -197,6 +205,7 @@ pub fn Driver.status(self, address: Address) -> Status {
     is_in_alarm: known.is_in_alarm,
     correction: known.correction,
     needs_service: known.needs_service,
+    is_stuck_calling: known.is_stuck_calling(),
   }
 }
 
@@ -291,6 +300,7 @@ fn Driver.ask(edit self, end: End, address: Address, closes_switch: Bool) -> Pul
   pulses = Line.exchange(end, request.frame()).pulses()
   if wire.reading_in(pulses, address) is some(reading) {
     @detectors[address].record_reading(reading, @slot, @timing())
+    @detectors[address].record_caller(request, reading, wire.caller_in(pulses))
     @sweeps[Int(end.other())].record_heard_from_far_side(@depth_of(end.other(), address))
   }
 

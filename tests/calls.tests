@@ -101,6 +101,53 @@ test "behind a detector that never stops calling, polling still finds a fire in 
   _ = rig.slots_until_alarm(address, 4 * 10)
 }
 
+test "on the largest ring, a stuck detector gets a notice, and a fire below it takes one pass" {
+  var rig = Rig(255)
+  rig.run(2000)
+  rig.ring.set_health(255, :babbling)
+  rig.run(8)
+  expect rig.stuck() == [255]
+  for address in [100, 1, 254, 128] {
+    rig.ring.set_smoke(address, 40)
+    _ = rig.slots_until_alarm(address, 4 * 255)
+  }
+
+  rig.ring.set_smoke(255, 40)
+  _ = rig.slots_until_alarm(255, alarm_slots)
+}
+
+test "a stuck detector's notice comes with or without a fire, and lasts until it's mended" {
+  var rig = Rig.running(6)
+  rig.ring.set_smoke(4, each(0, 90))
+  rig.settle()
+  rig.ring.set_health(4, :babbling)
+  rig.settle()
+  rig.driver.reset_alarms()
+  rig.ring.set_smoke(5, 90)
+  for _ in 0..50 {
+    rig.run(1)
+    expect rig.stuck() == [4]
+  }
+
+  rig.ring.set_health(4, :working)
+  rig.settle()
+  expect rig.stuck() == []
+}
+
+test "two false calls in a row are put down to noise, and three aren't" {
+  var rig = Rig.running(1)
+  for count in [2, 2, 3] {
+    for _ in 0..count {
+      expect rig.stuck() == []
+      rig.ring.disturb(Noise { pulses: wire.call_pulses(1) })
+      rig.run(1)
+    }
+
+    expect rig.stuck() == if count == 3 { [1] } else { [] }
+    rig.run(1)
+  }
+}
+
 test "a fire that shorts the cable is latched as soon as power gets back to it" {
   var rig = Rig(6)
   rig.run(48 + each(0..12))

@@ -30,6 +30,12 @@ fn Trial.expect_to_catch_up(edit self) {
     }
   }
 
+  // The highest detector that's stuck drowns out the rest, until it's replaced.
+  highest_stuck = List
+    .filled_by(@size, index => index + 1)
+    .last_where(room => @rooms[room].health == :babbling and @can_answer(room))
+  expect @rig.stuck().last_where(room => @can_answer(room)) == highest_stuck
+
   condition = @rig.driver.cable_condition()
   expect condition is not :checking(_)
   faults: List<Fault> = if condition is :faulty(found) { found } else { [] }

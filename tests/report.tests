@@ -19,6 +19,17 @@ test "a stretch is named by what's on each side of it" {
     == "Cable: broken between {place}\nAnswering: 101, 102, Laundry, 104"
 }
 
+test "a detector that's stuck calling is named" {
+  var rig = Rig(4)
+  rig.ring.set_health(3, :babbling)
+  rig.settle()
+  expect report.for_crew(rig.driver, rooms) == """
+    Cable: sound
+    Stuck calling, which delays other alarms: Laundry
+    Answering: 101, 102, Laundry, 104
+    """
+}
+
 test "everything at once, with the fire first" {
   var rig = Rig(4, 10)
   rig.ring.set_dust(3, 22)

@@ -34,6 +34,10 @@ pub fn Rig.unpowered(self) -> List<Int> {
   List.filled_by(@ring.size(), index => index + 1).filter(address => not @ring.has_power(address))
 }
 
+pub fn Rig.stuck(self) -> List<Int> {
+  @driver.statuses().filter(status => status.is_stuck_calling).map(status => status.address)
+}
+
 pub fn Rig.alarms(self) -> List<Int> {
   @driver.statuses().filter(status => status.is_in_alarm).map(status => status.address)
 }
