@@ -32,9 +32,24 @@ internal type Finding =
   | far_end_at(Stretch)  // It heard the last detector, and can't tell about the stretch after that.
 
 internal fn diagnose(from_a: Finding, from_b: Finding) -> Condition {
+  claim every fault: Fault {
+    result.faults().has(fault) == is_blamed(fault, from_a, from_b)
+  }
+
+  claim (result is :checking(_)) == (from_a is :searching or from_b is :searching)
+  claim if result is :faulty(found) { not found.is_empty() }
+  claim match result.faults() {
+    [] | [_] => true
+    [first, last] => first.stretch < last.stretch
+    else => false
+  }
+
   var faults = List<Fault>()
   if fault_seen(:a, from_a, from_b) is some(fault) { faults.push(fault) }
   if fault_seen(:b, from_b, from_a) is some(fault) { faults.push_unique(fault) }
+
+  // Shorts that come and go can leave each end blaming a stretch that's past the other's.
+  if faults.size == 2 and faults[0].stretch > faults[1].stretch { faults.swap(0, 1) }
   if from_a is :searching or from_b is :searching {
     :checking(faults)
   } else if faults.is_empty() {
@@ -62,5 +77,30 @@ fn explain_silence(end: End, stretch: Stretch, other: Finding) -> FaultKind? {
       if stop != stretch { return :silent }
       if other is :short_at(_) { none } else { :broken }
     }
+  }
+}
+
+// The rest is for the claims, and is never compiled.
+
+internal spec fn Finding.stop(self) -> Stretch? {
+  match self {
+    :searching => none
+    :short_at(stretch) | :silence_at(stretch) | :far_end_at(stretch) => stretch
+  }
+}
+
+// A stretch is shorted if either end says so, and broken if both ends hear up to it and no further.
+// It's silent if one end hears nothing beyond it, and the other hasn't got that far.
+internal spec fn is_blamed(fault: Fault, from_a: Finding, from_b: Finding) -> Bool {
+  at = fault.stretch
+  is_short = from_a == :short_at(at) or from_b == :short_at(at)
+  match fault.kind {
+    :shorted => is_short
+    :broken => not is_short
+      and from_a.stop() == at
+      and from_b.stop() == at
+      and (from_a is :silence_at(_) or from_b is :silence_at(_))
+    :silent => (from_a == :silence_at(at) and (if from_b.stop() is some(stop) { stop > at }))
+      or (from_b == :silence_at(at) and (if from_a.stop() is some(stop) { stop < at }))
   }
 }

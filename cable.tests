@@ -4,3 +4,8 @@ test "a cut with one shorted stub is one short" {
   expect diagnose(:silence_at(3), :short_at(3)) == short
   expect diagnose(:short_at(3), :silence_at(3)) == short
 }
+
+test "shorts are in cable order even if the ends have passed each other" {
+  expect diagnose(:short_at(3), :short_at(1))
+    == :faulty([Fault { stretch: 1, kind: :shorted }, Fault { stretch: 3, kind: :shorted }])
+}

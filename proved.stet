@@ -1,7 +1,8 @@
 // Laws about several calls. This file is only here for its proofs, and can't be imported.
 
+import ./cable { Fault, Finding }
 import ./smoke_loop { Driver, line_shows_fire }
-import ./wire { Address, End }
+import ./wire { Address, DetectorCount, End, Stretch }
 
 // Whatever the driver is doing, and whatever the other end meets, a fire is latched in five slots.
 pub fn fire_is_latched_in_five_slots(edit driver: Driver, end: End, address: Address) {
@@ -60,6 +61,40 @@ pub fn dust_period_starts_again(edit driver: Driver, address: Address, slots: Si
 
     driver.step()
   }
+}
+
+// What an end finds when every detector works, and the nearest fault to it is on this stretch.
+spec fn finding_at(stretch: Stretch, is_short: Bool, far_end: Stretch) -> Finding {
+  if is_short { return :short_at(stretch) }
+  if stretch == far_end { :far_end_at(stretch) } else { :silence_at(stretch) }
+}
+
+pub proof fn a_whole_ring_is_sound(size: DetectorCount) {
+  claim cable.diagnose(:far_end_at(size), :far_end_at(0)) is :sound
+}
+
+pub proof fn one_fault_is_named_exactly(size: DetectorCount, stretch: Stretch, is_short: Bool) {
+  require stretch <= size
+
+  spec found = cable.diagnose(finding_at(stretch, is_short, size), finding_at(stretch, is_short, 0))
+  claim found is :faulty([fault])
+    and fault == Fault { stretch, kind: if is_short { :shorted } else { :broken } }
+}
+
+pub proof fn two_faults_are_both_named(
+  size: DetectorCount,
+  first: Stretch,
+  is_first_short: Bool,
+  last: Stretch,
+  is_last_short: Bool,
+) {
+  require first < last <= size
+
+  spec found =
+    cable.diagnose(finding_at(first, is_first_short, size), finding_at(last, is_last_short, 0))
+  claim found is :faulty([near, far])
+    and near == (Fault { stretch: first, kind: if is_first_short { :shorted } else { :silent } })
+    and far == Fault { stretch: last, kind: if is_last_short { :shorted } else { :silent } }
 }
 
 pub proof fn an_answer_and_a_call_are_both_read(asked: Address, reading: u8, caller: Address) {

@@ -6,10 +6,10 @@ pub module
 
 must only panic explicitly
 
-import ./cable { Condition }
+import ./cable { Condition, Fault, Finding }
 import ./detector { Detector, Timing }
 import ./sweep { Depth, Sweep }
-import ./wire { Address, DetectorCount, End, Line, Pulses, Request }
+import ./wire { Address, DetectorCount, End, Line, Pulses, Request, Stretch }
 
 pub type Correction = detector.Correction
 pub type DustPeriod = detector.DustPeriod
@@ -91,27 +91,7 @@ pub fn Driver.step(edit self) uses wire.Line {
   claim terminates
   claim Line.feed.calls.size + Line.exchange.calls.size <= 1
 
-  // What's known of a detector only changes when it's asked, and a checked answer comes from it.
-  claim every address in 1..=@size {
-    @detectors[address] == (old @detectors)[address]
-      or any Line.exchange(_, frame) returned currents {
-        Request.from_frame(frame)?.to == address
-          and wire.reading_in(currents.pulses(), address) is some(reading)
-          and @detectors[address].has_recorded((old @detectors)[address], reading, @slot, @timing())
-      }
-  }
-
-  // No checked reading is dropped.
-  claim every Line.exchange(_, frame) returned currents {
-    Request.from_frame(frame) is some(request)
-      and if wire.reading_in(currents.pulses(), request.to) is some(reading) {
-        known = @detectors[request.to]
-        before = (old @detectors)[request.to]
-        known.has_recorded(before, reading, @slot, @timing())
-          and known.has_judged_call(before, request, reading, wire.caller_in(currents.pulses()))
-      }
-  }
-
+  claim @has_recorded_answers(old self)
   claim before Line.feed(end) { (old @sweeps)[Int(end)].short != 0 }
   claim before Line.exchange(end, frame) {
     Request.from_frame(frame) is some(request) and (old self).may_send(end, request)
@@ -141,6 +121,9 @@ pub fn Driver.step(edit self) uses wire.Line {
       @call == (Call { end, from }) or @hushes[Int(end)] == from
     }
   }
+
+  claim @blames_only_after_trips(old self, :a) and @blames_only_after_trips(old self, :b)
+  claim @forgets_only_when_crossed(old self, :a) and @forgets_only_when_crossed(old self, :b)
 
   // A fire on the line gets a slot nearer to being latched. proved.stet adds those up.
   claim every end: End {
@@ -175,6 +158,7 @@ pub fn Driver.reset_alarms(edit self) {
 // its half of the ring loses power twice while it's bracketed again.
 pub fn Driver.retest_shorts(edit self) {
   claim identical(self, Driver { ..old self, sweeps: @sweeps })
+  claim every walk in @sweeps { walk.short is none }
 
   for edit walk in @sweeps { walk.forget_short() }
 }
@@ -217,6 +201,16 @@ pub fn Driver.has_alarm(self) -> Bool {
 
 pub fn Driver.cable_condition(self) -> Condition {
   claim every fault in result.faults() { fault.stretch <= @size }
+  claim every fault: Fault {
+    result.faults().has(fault) == cable.is_blamed(fault, @finding(:a), @finding(:b))
+  }
+
+  claim (result is :checking(_)) == (@finding(:a) is :searching or @finding(:b) is :searching)
+
+  // The cable is never called sound with a stretch that neither end has heard across.
+  claim if result is :sound {
+    (@sweeps[Int(End.a)].reach else 0) + (@sweeps[Int(End.b)].reach else 0) > @size
+  }
 
   cable.diagnose(@sweeps[Int(End.a)].finding(:a), @sweeps[Int(End.b)].finding(:b))
 }
@@ -230,6 +224,10 @@ fn Driver.timing(self) -> Timing {
 }
 
 fn Driver.take_turn(edit self) {
+  claim @has_recorded_answers(old self)
+  claim @blames_only_after_trips(old self, :a) and @blames_only_after_trips(old self, :b)
+  claim @forgets_only_when_crossed(old self, :a) and @forgets_only_when_crossed(old self, :b)
+
   end = @turn
   @turn = end.other()
   has_succeeded = match @sweeps[Int(end)].next_move() {
@@ -258,6 +256,9 @@ fn Driver.take_turn(edit self) {
 fn Driver.poll(edit self, end: End, address: Address, closes_switch: Bool) -> Bool {
   require address <= @size
 
+  claim @has_recorded_answers(old self)
+  claim @forgets_only_when_crossed(old self, :a) and @forgets_only_when_crossed(old self, :b)
+
   pulses = @ask(end, address, closes_switch)
 
   // Only noise can make a call from an address that isn't installed.
@@ -270,6 +271,8 @@ fn Driver.poll(edit self, end: End, address: Address, closes_switch: Bool) -> Bo
 
 fn Driver.answer_call(edit self, call: Call) {
   require call.from <= @size
+
+  claim @has_recorded_answers(old self)
 
   _ = @ask(call.end, call.from, closes_switch: false)
   if @may_hush(call.from, asked: call.from) { @hushes[Int(call.end)] = call.from }
@@ -289,6 +292,9 @@ fn Driver.has_just_answered(self, address: Address) -> Bool {
 // Asks a detector for its reading, and records it if it comes.
 fn Driver.ask(edit self, end: End, address: Address, closes_switch: Bool) -> Pulses {
   require address <= @size
+
+  claim @has_recorded_answers(old self)
+  claim @forgets_only_when_crossed(old self, :a) and @forgets_only_when_crossed(old self, :b)
 
   request = Request {
     to: address,
@@ -333,17 +339,111 @@ pub spec fn Driver.is_powering(self, end: End) -> Bool { @sweeps[Int(end)].expec
 
 pub spec fn Driver.high_since(self, address: Address) -> Size? { @detectors[address].high_since }
 
+// The stretch that's this many detectors from an end.
+spec fn Driver.stretch_from(self, end: End, depth: Int) -> Int {
+  if end == :a { depth } else { @size - depth }
+}
+
+// An end stops at the short that it blames, unless it can't hear that far.
+spec fn Driver.finding(self, end: End) -> Finding {
+  walk = @sweeps[Int(end)]
+  if walk.short is some(short) and not (walk.reach is some(heard) and heard < short) {
+    return :short_at(@stretch_from(end, short))
+  }
+
+  match walk.reach {
+    none => :searching
+    some(reach) if reach == @size => :far_end_at(@stretch_from(end, reach))
+    some(reach) => :silence_at(@stretch_from(end, reach))
+  }
+}
+
+// What's known of a detector only changes when it's asked, and a checked answer comes from it. No
+// such answer is dropped.
+spec fn Driver.has_recorded_answers(self, earlier: Driver) -> Bool {
+  (every address in 1..=@size {
+    @detectors[address] == earlier.detectors[address]
+      or any Line.exchange(_, frame) returned currents {
+        Request.from_frame(frame)?.to == address
+          and wire.reading_in(currents.pulses(), address) is some(reading)
+          and @detectors[address].has_recorded(
+            earlier.detectors[address],
+            reading,
+            @slot,
+            @timing(),
+          )
+      }
+  })
+    and every Line.exchange(_, frame) returned currents {
+      Request.from_frame(frame) is some(request)
+        and if wire.reading_in(currents.pulses(), request.to) is some(reading) {
+          known = @detectors[request.to]
+          before = earlier.detectors[request.to]
+          known.has_recorded(before, reading, @slot, @timing())
+            and known.has_judged_call(before, request, reading, wire.caller_in(currents.pulses()))
+        }
+    }
+}
+
+// A stretch is suspected when its end trips on powering it, and blamed if that happens again.
+spec fn Driver.blames_only_after_trips(self, earlier: Driver, end: End) -> Bool {
+  before = earlier.sweeps[Int(end)]
+  after = @sweeps[Int(end)]
+  (if after.suspect is some(depth) and before.suspect != depth {
+    trips_on(end, @stretch_from(end, depth), is_at_terminal: depth == 0)
+  })
+    and if after.short is some(depth) and before.short != depth {
+      before.suspect == depth
+        and trips_on(end, @stretch_from(end, depth), is_at_terminal: depth == 0)
+    }
+}
+
+// A step only forgets a short when the other end hears a detector across it.
+spec fn Driver.forgets_only_when_crossed(self, earlier: Driver, end: End) -> Bool {
+  if earlier.sweeps[Int(end)].short is some(depth) and @sweeps[Int(end)].short is none {
+    is_heard_across(end, @stretch_from(end, depth))
+  }
+}
+
+// Whether the other end has just had an answer from this end's side of a stretch.
+spec fn is_heard_across(end: End, stretch: Int) -> Bool {
+  any Line.exchange(from, frame) returned currents {
+    from != end
+      and Request.from_frame(frame) is some(request)
+      and wire.reading_in(currents.pulses(), request.to) is not none
+      and if end == :a { request.to <= stretch } else { request.to > stretch }
+  }
+}
+
+// Whether this step powered the stretch, and then found the end's breaker tripped.
+spec fn trips_on(end: End, stretch: Int, is_at_terminal: Bool) -> Bool {
+  (any Line.is_fed(asked) returned is_fed { asked == end and not is_fed })
+    and if is_at_terminal {
+      any Line.feed(fed) returned _ { fed == end }
+    } else {
+      any Line.exchange(from, frame) returned _ {
+        from == end
+          and Request.from_frame(frame) is some(request)
+          and request.closes_switch
+          and stretch_beyond(end, request.to) == stretch
+      }
+    }
+}
+
+spec fn stretch_beyond(end: End, address: Int) -> Int {
+  if end == :a { address } else { address - 1 }
+}
+
 // A request never keeps a new fire from calling, and never powers a stretch that its end has
 // blamed.
 spec fn Driver.may_send(self, end: End, request: Request) -> Bool {
-  stretch_beyond = if end == :a { request.to } else { request.to - 1 }
   request.to <= @size
     and request.call_level
       == 65 + @status(request.to).correction - Int(@detectors[request.to].is_falling)
     and request.hush == @hushes[Int(end)]
     and (if request.hush is some(address) { @detectors[address].is_in_alarm })
     and if request.closes_switch and @sweeps[Int(end)].short is some(depth) {
-      stretch_beyond != if end == :a { depth } else { @size - depth }
+      stretch_beyond(end, request.to) != @stretch_from(end, depth)
     }
 }
 

@@ -25,9 +25,9 @@ pub type Sweep {
   furthest: Depth = 0,
   furthest_last_pass: Depth? = none,
   // The same, once two passes in a row agree. A cable can break behind the walk in one pass.
-  reach: Depth? = none,
+  pub readonly reach: Depth? = none,
   // The stretch that was being powered at the last trip, unless it has since taken power.
-  suspect: Depth? = none,
+  pub readonly suspect: Depth? = none,
   pub readonly short: Depth? = none,
 } where next <= size and furthest <= size and (reach else 0) <= size and (short else 0) <= size
 
