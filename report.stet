@@ -6,17 +6,16 @@ must only panic explicitly
 
 import ./cable { Fault }
 import ./smoke_loop { Driver, Status }
-
-const stuck_heading = "Stuck calling, which delays other alarms"
+import ./wire { Address }
 
 // Returns lines of text, with the most urgent first. `rooms` has the name of each detector's room,
 // in cable order.
 pub fn for_crew(driver: Driver, rooms: [Text]) -> Text {
   require rooms.size == driver.size
 
-  statuses = driver.statuses()
+  roll = Roll.of(driver)
   var lines = List<Text>()
-  add_rooms(edit lines, "FIRE", statuses, rooms, status => status.is_in_alarm)
+  add_rooms(edit lines, "FIRE", roll.fires, rooms)
 
   condition = driver.cable_condition()
   add_faults(edit lines, condition.faults(), rooms)
@@ -26,28 +25,71 @@ pub fn for_crew(driver: Driver, rooms: [Text]) -> Text {
     :faulty(_) => {}
   }
 
-  add_rooms(edit lines, "Unreachable", statuses, rooms, status => status.contact == :unreachable)
-  add_rooms(edit lines, stuck_heading, statuses, rooms, status => status.is_stuck_calling)
-  add_rooms(edit lines, "Needs cleaning", statuses, rooms, status => status.needs_service)
-  add_rooms(edit lines, "Answering", statuses, rooms, status => status.contact == :answering)
+  add_rooms(edit lines, "Unreachable", roll.unreachable, rooms)
+  add_rooms(edit lines, "Stuck calling, which delays other alarms", roll.stuck, rooms)
+  add_rooms(edit lines, "Needs cleaning", roll.dirty, rooms)
+  add_rooms(edit lines, "Answering", roll.answering, rooms)
   lines.join("\n")
 }
 
-fn add_rooms(
-  edit lines: List<Text>,
-  heading: Str,
-  statuses: [Status],
-  rooms: [Text],
-  belongs: fn(Status) -> Bool,
-) {
-  require statuses.size == rooms.size
+// The detectors that go under each heading.
+type Roll {
+  fires: List<Address> = [],
+  unreachable: List<Address> = [],
+  stuck: List<Address> = [],
+  dirty: List<Address> = [],
+  answering: List<Address> = [],
+}
 
-  var names = List<Text>()
-  for index, status in statuses {
-    if belongs(status) { names.push(rooms[index]) }
+fn Roll.of(driver: Driver) -> Roll {
+  claim result.covers(driver, driver.size)
+
+  var roll = Roll {}
+  for index in 0..driver.size {
+    invariant roll.covers(driver, index)
+
+    address = index + 1
+    status = driver.status(address)
+    if status.is_in_alarm { roll.fires.push(address) }
+    if status.is_stuck_calling { roll.stuck.push(address) }
+    if status.needs_service { roll.dirty.push(address) }
+    match status.contact {
+      :answering => roll.answering.push(address)
+      :unreachable => roll.unreachable.push(address)
+    }
   }
 
-  if not names.is_empty() { lines.push("{heading}: {names.join(", ")}") }
+  roll
+}
+
+// Each detector up to `last` is listed once under each heading that's true of it, and no other is.
+spec fn Roll.covers(self, driver: Driver, last: Int) -> Bool {
+  lists(@fires, driver, last, status => status.is_in_alarm)
+    and lists(@unreachable, driver, last, status => status.contact != :answering)
+    and lists(@stuck, driver, last, status => status.is_stuck_calling)
+    and lists(@dirty, driver, last, status => status.needs_service)
+    and lists(@answering, driver, last, status => status.contact == :answering)
+}
+
+spec fn lists(
+  addresses: [Address],
+  driver: Driver,
+  last: Int,
+  belongs: fn(Status) -> Bool,
+) -> Bool {
+  last <= driver.size
+    and (every address in addresses { address <= last })
+    and every address in 1..=last {
+      addresses.count(listed => listed == address) == Int(belongs(driver.status(address)))
+    }
+}
+
+fn add_rooms(edit lines: List<Text>, heading: Str, addresses: [Address], rooms: [Text]) {
+  proved require every address in addresses { address <= rooms.size }
+
+  if addresses.is_empty() { return }
+  names = addresses.map(address => rooms[address - 1])
+  lines.push("{heading}: {names.join(", ")}")
 }
 
 fn add_faults(edit lines: List<Text>, faults: [Fault], rooms: [Text]) {

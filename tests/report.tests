@@ -1,4 +1,5 @@
 import ../report
+import ./history { Dust, History, ShortPeriod, SmallSize, Trial }
 import ./rig { Rig }
 
 const rooms: List<Text> = ["101", "102", "Laundry", "104"]
@@ -46,4 +47,85 @@ test "everything at once, with the fire first" {
     Needs cleaning: Laundry
     Answering: 101, Laundry, 104
     """
+}
+
+// Reads a report back as the crew would, where each room is named by its detector's address.
+fn rooms_under(heading: Str, text: Str) -> List<Int> {
+  var found = List<Int>()
+  for line in text.lines() {
+    names = line.strip_prefix("{heading}: ") else continue
+    for name in names.split_text(", ") { found.push(name.to_int() else panic("not a room")) }
+  }
+
+  found
+}
+
+fn expect_a_full_report(rig: Rig) {
+  size = rig.driver.size
+  text = report.for_crew(rig.driver, List.filled_by(size, index => "{index + 1}"))
+  statuses = rig.driver.statuses()
+  expect rooms_under("FIRE", text) == rig.alarms()
+  expect text.starts_with("FIRE") == rig.driver.has_alarm()
+  expect rooms_under("Stuck calling, which delays other alarms", text) == rig.stuck()
+  expect rooms_under("Needs cleaning", text)
+    == statuses.filter(status => status.needs_service).map(status => status.address)
+
+  expect rooms_under("Unreachable", text) == rig.unreachable()
+  expect (rooms_under("Answering", text) + rig.unreachable()).sorted()
+    == List.filled_by(size, index => index + 1)
+
+  condition = rig.driver.cable_condition()
+  places = List.filled_by(size + 2, at => match at {
+    0 => "panel end A"
+    else => if at > size { "panel end B" } else { "{at}" }
+  })
+
+  var cable_lines = condition.faults().map(fault => {
+    place = "between {places[fault.stretch]} and {places[fault.stretch + 1]}"
+    match fault.kind {
+      :shorted => "Cable: shorted {place}"
+      :broken => "Cable: broken {place}"
+      :silent => "Cable: broken, or a detector has failed, {place}"
+    }
+  })
+
+  if condition is :sound { cable_lines.push("Cable: sound") }
+  if condition is :checking(_) { cable_lines.push("Cable: still being checked") }
+  expect text.lines().filter(line => line.starts_with("Cable")).join("\n") == cable_lines.join("\n")
+}
+
+test "at any point in a history, the report says all that the driver knows" (
+  size: SmallSize,
+  dust_period: ShortPeriod,
+  dust: Dust,
+  history: History,
+) {
+  var trial = Trial(size, dust_period)
+  expect_a_full_report(trial.rig)
+  trial.apply(:dust_everywhere(dust))
+  trial.rig.run(20 * dust_period)
+  for (event, pause) in history {
+    trial.apply(event)
+    trial.rig.run(pause)
+    expect_a_full_report(trial.rig)
+  }
+
+  trial.rig.settle()
+  expect_a_full_report(trial.rig)
+}
+
+test "on the largest ring, no list is cut short" {
+  var rig = Rig(255, 1)
+  for address in 1..=255 { rig.ring.set_dust(address, 30) }
+  rig.run(12_000)
+  for address in 1..=255 { rig.ring.set_smoke(address, 100) }
+  rig.run(600)
+  expect rig.driver.statuses().all(status => status.is_in_alarm and status.needs_service)
+  expect_a_full_report(rig)
+
+  rig.ring.set_cable(0, :shorted)
+  rig.ring.set_cable(255, :broken)
+  rig.settle()
+  expect rig.unreachable().size == 255
+  expect_a_full_report(rig)
 }
