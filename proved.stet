@@ -112,3 +112,11 @@ pub proof fn light_noise_changes_no_reading(asked: Address, reading: u8, noise: 
     heard == reading
   }
 }
+
+// Noise on a line where nobody answers takes three windows to pass for an answer, and more than
+// three to pass for a fire.
+pub proof fn light_noise_invents_no_fire(asked: Address, noise: u32) {
+  require noise.count_ones() <= 3
+
+  claim if wire.reading_in(noise, asked) is some(heard) { noise.count_ones() == 3 and heard < 65 }
+}

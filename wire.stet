@@ -82,6 +82,10 @@ pub fn Request.from_frame(frame: u64) -> Request? {
 
 // The standing current depends on how many detectors have power, so pulses are measured from it.
 pub simd fn Currents.pulses(self) -> Pulses {
+  claim every window in 0..32 {
+    has_pulse(result, window) == (@windows[window] >= @standing + 10)
+  }
+
   threshold = u32(@standing) + pulse_milliamps / 2
   var pulses: u32 = 0
   for window in 0..32 {
@@ -90,6 +94,8 @@ pub simd fn Currents.pulses(self) -> Pulses {
 
   pulses
 }
+
+spec fn has_pulse(pulses: Pulses, window: Int) -> Bool { ((pulses >> (31 - window)) & 1) == 1 }
 
 // The check covers the address too, so an answer can't be taken for another detector's.
 pub fn answer_pulses(from: Address, reading: u8) -> Pulses {
