@@ -40,7 +40,7 @@ Answering: 101, 102, 103, 104
 |-|-|
 | `Driver(size, dust_period)` | Makes a driver. The period defaults to 360,000 slots, an hour at 10 ms a slot. |
 | `step()` | Does one slot's work. Call it from a timer, since slots are the driver's only clock. |
-| `statuses()`, `status(address)` | Answering or unreachable, the alarm, the dust correction and the service notice. |
+| `statuses()`, `status(address)` | Answering or unreachable, the alarm, the dust correction, the service notice, and whether it's stuck calling. |
 | `has_alarm()` | Whether any alarm is latched. |
 | `cable_condition()` | Sound, faulty or still being checked, with the first fault from each end. |
 | `reset_alarms()` | Clears every alarm. A detector that still has smoke raises its own again. |
@@ -58,30 +58,76 @@ with the simulator.
 - **Polling.** The ends take turns, and each goes round the whole ring. A break is where both stop.
 - **Alarms.** A detector that sees a fire calls during any poll, and is asked in the next slot. The
   alarm is latched within 5 slots, plus 4 for each higher address that's calling too. A trip or noise
-  delays that. Below a faulty detector that never stops calling, a fire waits for its routine poll.
+  delays that. In two cases a fire waits for its routine poll, which takes up to 4 × (size + 2)
+  slots, and 8 more for each detector that can't answer:
+  - A faulty detector at a higher address is stuck calling. The crew's report names it.
+  - Its detector was in alarm before the last reset, and missed both ends' requests to call again.
+    That takes one stretch mending and another breaking between those two requests, a few slots apart.
 - **Dust.** Clean air reads 25, and a fire is 65 plus the detector's correction, whose cap is 20.
 
 ## What's proved
 These hold whatever the line does, unless they say otherwise.
+
+**Alarms**
 - Only a reset ends an alarm.
-- An alarm starts exactly when a checked reading from that detector is 65 plus its correction or
-  more, so a reading of 85 is always a fire.
-- A correction never exceeds 20, and a detector at 20 has a service notice. Over any span of time, a
-  correction gains at most one for each dust period, plus one.
+- An alarm starts exactly when a detector is asked and its checked reading is 65 plus its correction
+  or more, so a reading of 85 is always a fire.
+- If an end is on and stays on, hears a detector's call, and gets its answer of fire when it asks,
+  that alarm is latched within 5 slots. This assumes that the call is heard, which is only tested.
+- The driver never tells a detector to call at more than its alarm level, and only lowers that level
+  once the detector has answered a request with the new one.
+- It never hushes a detector whose alarm isn't latched. After a reset, each end lifts every hush in
+  each of its requests, until one of them is answered.
+- An installed detector whose call is heard during a routine poll is asked in the next slot, or
+  hushed by that end's next request.
+- A detector is listed as stuck calling after three answers in a row with a false call, and until it
+  answers and is plainly not calling.
+
+**Dust**
+- A correction never exceeds 20. A service notice starts at 20, and lasts until it's down to 10.
+- A correction grows by one only after a whole dust period in which its detector was listed as
+  answering, wasn't in alarm, and gave nothing but higher readings. Over any span of time, it gains
+  at most one for each period, plus one.
+- It does grow at the reading that ends such a period, and falls by one with each lower reading in a
+  row from the second on.
+
+**Cable**
+- An end blames a short only on a stretch that has tripped it twice, each time as it powered that
+  stretch. It never feeds, or closes a switch onto, a stretch that it currently blames.
+- An end is only left blaming no short by a retest, or when the other end hears a detector across it.
+- Given where each end stops, the faults that are reported are exactly these, in cable order: a short
+  that either end stops at, a break where both ends hear up to the same stretch, and a silence that
+  the other end hasn't reached. So if each end stops at its nearest fault, one fault or two are put
+  on the right stretches. That the ends do stop there is only tested.
+- The cable is only called sound if the two ends' reaches overlap.
+
+**Lists**
 - Every installed detector is listed once. It's listed as answering exactly when its last checked
   answer came in the last 16 × (size + 2) slots.
-- If an end is on and stays on, hears a detector's call, and gets its answer of fire when it asks,
-  that alarm is latched within 5 slots. The driver never hushes a detector whose alarm isn't latched.
-- An end never feeds, or closes a switch onto, a stretch that it currently blames for a short.
-- Noise in up to three of an answer's windows can't change its reading.
+- The lists behind the crew's report have each fire, each detector to clean and each one that's stuck
+  exactly once, and every detector once as either answering or unreachable. Turning them into text is
+  only tested.
+
+**The wire and the driver**
+- A pulse is a window that's 10 mA or more above the standing current.
+- Noise in up to three windows can't change an answer's reading, or turn silence into a fire. Three
+  can turn silence into a harmless answer. Heavier noise can pass the 16-bit check by chance.
 - A step ends, and makes at most one feed or exchange. The driver can't panic, unless it's given an
   address that isn't installed or runs for 2^56 slots. It allocates nothing in a step, which is
   checked with the simulator as the line.
 
 ## What's only tested
-- That the right stretch is blamed, both halves get power, and every detector that can answer is
-  polled. Generated faults, repairs and noise are compared with what's true of the simulated ring.
-- That a detector with a fire does call, the limit for several fires at once, and the delay after a
-  trip.
-- That the correction does follow dust up and down, and when a service notice clears.
-- Turning currents into pulses, the simulator itself, and the wording of the crew's report.
+Generated histories mix cable faults, failed and stuck detectors, smoke, dust, noise, resets and
+retests, on simulated rings of 1 to 255 detectors.
+- That a fire's call is heard, and the limits under Alarms in "How it works". The weakest possible
+  fire is started at each moment of a history, and timed for as long as its detector has power. The
+  delay after a trip or noise has only fixed tests.
+- That each end stops at its nearest fault, both halves get power, and every detector that can answer
+  is polled.
+- That each correction ends up matching its dust, and that the highest stuck detector is noticed.
+- That the report's text names the right rooms under each heading, and on each side of each fault.
+- The simulator itself.
+
+## What's checked at run time
+An address has to be installed, a size or a dust period has to be in range, and the report needs one
+room name for each detector. A call that breaks one of these panics.

@@ -20,7 +20,8 @@ pub const correction_cap = detector.correction_cap
 pub const slots_per_hour = 360_000
 
 // A fire that the driver can reach is latched within this many slots, on a line with no noise or
-// trips. Each detector with a higher address that's calling at the same time adds 4.
+// trips. Each detector with a higher address that's calling at the same time adds 4, unless it's
+// stuck calling, when the fire waits for its routine poll.
 pub const alarm_slots = 5
 
 pub type Contact = answering | unreachable
