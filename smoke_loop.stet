@@ -126,6 +126,11 @@ pub fn Driver.step(edit self) uses wire.Line {
   claim @blames_only_after_trips(old self, :a) and @blames_only_after_trips(old self, :b)
   claim @forgets_only_when_crossed(old self, :a) and @forgets_only_when_crossed(old self, :b)
 
+  // An end is only taken to be off once the line has said so.
+  claim every end: End {
+    if (old self).is_powering(end) and stays_on(end) { @is_powering(end) }
+  }
+
   // A fire on the line gets a slot nearer to being latched. proved.stet adds those up.
   claim every end: End {
     every address in 1..=@size {
@@ -228,6 +233,14 @@ fn Driver.take_turn(edit self) {
   claim @has_recorded_answers(old self)
   claim @blames_only_after_trips(old self, :a) and @blames_only_after_trips(old self, :b)
   claim @forgets_only_when_crossed(old self, :a) and @forgets_only_when_crossed(old self, :b)
+  claim every end: End {
+    if (old self).is_powering(end) and stays_on(end) { @is_powering(end) }
+  }
+
+  claim @turn != old @turn and Line.exchange.calls.size <= 1
+  claim if (old self).is_powering(old @turn) {
+    any Line.exchange(from, _) returned _ { from == old @turn }
+  }
 
   end = @turn
   @turn = end.other()
@@ -259,6 +272,9 @@ fn Driver.poll(edit self, end: End, address: Address, closes_switch: Bool) -> Bo
 
   claim @has_recorded_answers(old self)
   claim @forgets_only_when_crossed(old self, :a) and @forgets_only_when_crossed(old self, :b)
+  claim @sweeps[Int(end)] == (old @sweeps)[Int(end)]
+  claim @is_powering(end.other()) == (old self).is_powering(end.other())
+  claim @sweeps[Int(end.other())].blames_no_more_than((old @sweeps)[Int(end.other())])
 
   pulses = @ask(end, address, closes_switch)
 
@@ -448,10 +464,14 @@ spec fn Driver.may_send(self, end: End, request: Request) -> Bool {
     }
 }
 
+pub spec fn stays_on(end: End) -> Bool {
+  every Line.is_fed(asked) returned is_fed { asked != end or is_fed }
+}
+
 // What a line does while a detector has a fire: the end that powers it stays on and hears its call,
 // it answers that end when asked, and any reading that comes from it is a fire.
 pub spec fn line_shows_fire(end: End, address: Address, correction: Int) -> Bool {
-  (every Line.is_fed(asked) returned is_fed { asked != end or is_fed })
+  stays_on(end)
     and every Line.exchange(from, frame) returned currents {
       pulses = currents.pulses()
       is_asked = Request.from_frame(frame)?.to == address

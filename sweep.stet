@@ -59,6 +59,8 @@ pub fn Sweep.finding(self, end: End) -> Finding {
 
 // The end took power, or the detector answered.
 pub fn Sweep.record_success(edit self) {
+  claim @blames_no_more_than(old self) and @short == old @short and @expects_power()
+
   @furthest = @next
   @advance()
 }
@@ -66,12 +68,18 @@ pub fn Sweep.record_success(edit self) {
 // The walk goes on past a silent detector, whose switch may still be closed. Only the first of a
 // run is tried again, since the rest are most likely cut off.
 pub fn Sweep.record_silence(edit self) {
+  claim @blames_no_more_than(old self) and @short == old @short
+  claim if (old self).expects_power() { @expects_power() }
+
   if @furthest == @next - 1 and @tries + 1 < max_tries { @tries += 1 } else { @advance() }
 }
 
 // The end lost its power during its own move. That may be chance, since a short can appear anywhere
 // at any time, so a stretch is only blamed when it happens there twice running.
 pub fn Sweep.record_trip_on_move(edit self) {
+  claim @short == if old @suspect == old @next { old @next } else { old @short }
+  claim if @short == old @next { @suspect is none } else { @suspect == old @next }
+
   depth = @next
   if @suspect == depth { @short = depth }
   @record_trip()
@@ -111,4 +119,8 @@ fn Sweep.stretch_at(self, end: End, depth: Depth) -> Stretch {
   require depth <= @size
 
   if end == :a { depth } else { @size - depth }
+}
+
+pub spec fn Sweep.blames_no_more_than(self, before: Sweep) -> Bool {
+  (@suspect is none or @suspect == before.suspect) and (@short is none or @short == before.short)
 }
