@@ -123,6 +123,12 @@ pub fn Driver.step(edit self) uses wire.Line {
     }
   }
 
+  claim if old @call is some(call) {
+    any Line.exchange(end, frame) returned _ {
+      end == call.end and Request.from_frame(frame)?.to == call.from
+    }
+  }
+
   claim @blames_only_after_trips(old self, :a) and @blames_only_after_trips(old self, :b)
   claim @forgets_only_when_crossed(old self, :a) and @forgets_only_when_crossed(old self, :b)
 
