@@ -1,3 +1,5 @@
+import ../cable { Fault }
+import ../smoke_loop { alarm_slots }
 import ./rig { Rig }
 
 test "a short that's there from the start is cut out, and both halves are fed" {
@@ -93,4 +95,22 @@ test "a flicker just as the two ends join isn't blamed on the stretch that joine
 
   rig.settle()
   expect rig.unreachable() == []
+}
+
+test "a flicker near the panel doesn't get a sound stretch cut out further along" {
+  var rig = Rig(20)
+  rig.ring.set_cable(20, :broken)
+  rig.settle()
+  for _ in 0..3 {
+    rig.ring.set_cable(1, :shorted)
+    rig.ring.set_cable(1, :sound)
+    rig.run(20)
+  }
+
+  rig.settle()
+  expect rig.unreachable() == []
+  expect rig.driver.cable_condition() == :faulty([Fault { stretch: 20, kind: :broken }])
+  rig.ring.set_smoke(15, 40)
+  rig.run(alarm_slots)
+  expect rig.alarms() == [15]
 }
