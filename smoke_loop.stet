@@ -129,6 +129,14 @@ pub fn Driver.step(edit self) uses wire.Line {
     }
   }
 
+  // A switch is only closed from an end that has just been seen to be on, so a trip that came
+  // before the move is never put down to it.
+  claim before Line.exchange(end, frame) {
+    if Request.from_frame(frame) is some(request) and request.closes_switch {
+      last Line.is_fed(end) returned true
+    }
+  }
+
   claim @blames_only_after_trips(old self, :a) and @blames_only_after_trips(old self, :b)
   claim @forgets_only_when_crossed(old self, :a) and @forgets_only_when_crossed(old self, :b)
 

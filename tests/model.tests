@@ -161,3 +161,25 @@ test "a short that flickers and then stops leaves no other stretch blamed" (
   expect condition == :sound or condition == :faulty([Fault { stretch, kind: :shorted }])
   expect rig.unreachable() == []
 }
+
+// The break stops the other end from taking a wrong blame back.
+test "however a short flickers, no other stretch is blamed for it even for a slot" (
+  stretch: Place,
+  break_at: Place,
+  shorted_slots: Pause,
+  sound_slots: Pause,
+) {
+  var rig = Rig(fixed_size)
+  if break_at != stretch { rig.ring.set_cable(break_at, :broken) }
+  rig.settle()
+  for _ in 0..4 {
+    for (cable, slots) in [(Cable.shorted, shorted_slots % 4), (Cable.sound, sound_slots)] {
+      rig.ring.set_cable(stretch, cable)
+      for _ in 0..slots {
+        rig.run(1)
+        faults = rig.driver.cable_condition().faults()
+        expect faults.all(fault => fault.kind != :shorted or fault.stretch == stretch)
+      }
+    }
+  }
+}
