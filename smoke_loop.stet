@@ -159,9 +159,9 @@ pub fn Driver.step(edit self) uses wire.Line {
   }
 
   @slot += 1
-  if @call.take() is some(call) { @answer_call(call) } else { @take_turn() }
   @check_breaker(:a)
   @check_breaker(:b)
+  if @call.take() is some(call) { @answer_call(call) } else { @take_turn() }
 }
 
 // Clears every alarm. A detector that still has smoke raises its alarm again.
