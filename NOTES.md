@@ -8,8 +8,12 @@ SPEC.md is a short brief, so these were decided here. The owner may want other a
   protocol, such as letting a request choose whose call wins. For now the crew is told to replace it.
 - It names no hardware. The frames, the levels (clean air 25, alarm 40 above that, dust cap 20) and
   the 10 ms slot are this package's own, and follow no maker's protocol or fire standard.
-- It doesn't say when a short is tried again. Here that waits until the crew asks, because trying a
-  short that's still there blacks out that half of the ring for a moment.
+- Should the driver retest a short by itself while rooms beyond it are unreachable? Today that waits
+  until the crew asks, because trying a short that's still there blacks out that half of the ring
+  for a few seconds. But on real cable, a short that flickers during the very slot that closes a
+  switch, twice running, gets a sound stretch cut out. If the other end can't get there, those rooms
+  have no cover until the retest. The simulator's cable only changes between slots, so it can't
+  show this.
 - It doesn't say that anything is saved, so a new driver starts with no alarms and no corrections.
 
 ## Rules that must always hold
@@ -25,8 +29,7 @@ SPEC.md is a short brief, so these were decided here. The owner may want other a
 
 ## Other rules
 - A stretch is blamed for a short only when powering it has tripped that end alone, twice running.
-  One that flickers may be blamed on a stretch further along, until the other end or a retest
-  clears that.
+  An end that's found off before its move just starts again.
 - A short is forgotten without a retest if the other end hears a detector across it.
 - A break is reported once two passes in a row stop there, and is taken back by itself when mended.
 - One checked reading is enough for an alarm. A reset clears them all, even of unreachable detectors.

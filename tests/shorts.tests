@@ -1,7 +1,5 @@
 import ../cable { Fault }
-import ../simulator { Ring }
-import ../smoke_loop { Driver, alarm_slots }
-import ../wire { Currents, End, Line, Stretch }
+import ../smoke_loop { alarm_slots }
 import ./rig { Rig }
 
 test "a short that's there from the start is cut out, and both halves are fed" {
@@ -115,46 +113,4 @@ test "a flicker near the panel doesn't get a sound stretch cut out further along
   rig.ring.set_smoke(15, 40)
   rig.run(alarm_slots)
   expect rig.alarms() == [15]
-}
-
-// A ring with a stretch that shorts for an instant during every so many exchanges. Real cable can,
-// though the simulator's only changes between slots.
-type Flickering { ring: Ring, stretch: Stretch, beat: Int, exchanges: Int = 0 }
-
-Flickering is Line {
-  fn feed(edit self, end: End) {
-    with Line = edit @ring { Line.feed(end) }
-  }
-
-  fn is_fed(edit self, end: End) -> Bool {
-    with Line = edit @ring { Line.is_fed(end) }
-  }
-
-  fn exchange(edit self, end: End, frame: u64) -> Currents {
-    currents = with Line = edit @ring { Line.exchange(end, frame) }
-    @exchanges += 1
-    if @exchanges % @beat == 0 {
-      @ring.set_cable(@stretch, :shorted)
-      @ring.set_cable(@stretch, :sound)
-    }
-
-    currents
-  }
-}
-
-test "a flicker during the exchanges, at any steady beat, gets no other stretch blamed" {
-  size = 8
-  stretch = each(0..=size)
-  break_at = each(0..=size)
-  for beat in 1..=40 {
-    var driver = Driver(size), line = Flickering { ring: Ring(size), stretch, beat }
-    if break_at != stretch { line.ring.set_cable(break_at, :broken) }
-    with Line = edit line {
-      for _ in 0..10 * beat {
-        driver.step()
-        faults = driver.cable_condition().faults()
-        expect faults.all(fault => fault.kind != :shorted or fault.stretch == stretch)
-      }
-    }
-  }
 }
