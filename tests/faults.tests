@@ -82,3 +82,27 @@ test "on the smallest and largest rings, a fault is placed within the silence li
   fault = Fault { stretch, kind: if is_short { :shorted } else { :broken } }
   expect rig.driver.cable_condition() == :faulty([fault]) and rig.unreachable() == []
 }
+
+test "a short that has been cut out is reported, even between two mute detectors" {
+  var rig = Rig.running(8)
+  rig.ring.set_health(3, :mute)
+  rig.ring.set_health(4, :mute)
+  rig.ring.set_cable(3, :shorted)
+  rig.settle()
+  expect rig.driver.cable_condition() == :faulty([
+    Fault { stretch: 2, kind: :silent },
+    Fault { stretch: 3, kind: :shorted },
+    Fault { stretch: 4, kind: :silent },
+  ])
+}
+
+test "the cable isn't called sound while a short is cut out" {
+  var rig = Rig.running(40)
+  rig.ring.set_health(2, :mute)
+  rig.ring.set_cable(30, :broken)
+  rig.ring.set_cable(2, :shorted)
+  for _ in 0..rig.driver.silence_limit() {
+    rig.run(1)
+    expect rig.driver.cable_condition() is not :sound
+  }
+}
