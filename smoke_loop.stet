@@ -225,6 +225,13 @@ pub fn Driver.cable_condition(self) -> Condition {
     result.faults().has(fault) == cable.is_blamed(fault, @finding(:a), @finding(:b))
   }
 
+  // The crew is told of every stretch that an end has cut out.
+  claim every end: End {
+    if @sweeps[Int(end)].short is some(depth) {
+      result.faults().has(Fault { stretch: @stretch_from(end, depth), kind: :shorted })
+    }
+  }
+
   claim (result is :checking(_)) == (@finding(:a) is :searching or @finding(:b) is :searching)
 
   // The cable is never called sound with a stretch that neither end has heard across.
