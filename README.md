@@ -42,7 +42,7 @@ Answering: 101, 102, 103, 104
 | `step()` | Does one slot's work. Call it from a timer, since slots are the driver's only clock. |
 | `statuses()`, `status(address)` | Answering or unreachable, the alarm, the dust correction, the service notice, and whether it's stuck calling. |
 | `has_alarm()` | Whether any alarm is latched. |
-| `cable_condition()` | Sound, faulty or still being checked, with the first fault from each end. |
+| `cable_condition()` | Sound, faulty or still being checked, with the first fault from each end, and any short that's cut out. |
 | `reset_alarms()` | Clears every alarm. A detector that still has smoke raises its own again. |
 | `retest_shorts()` | Tries shorted stretches again after a repair. A mended break needs no call. |
 
@@ -95,10 +95,11 @@ These hold whatever the line does, unless they say otherwise.
 - An end blames a short only on a stretch that has tripped it twice, each time as it powered that
   stretch. It never feeds, or closes a switch onto, a stretch that it currently blames.
 - An end is only left blaming no short by a retest, or when the other end hears a detector across it.
-- Given where each end stops, the faults that are reported are exactly these, in cable order: a short
-  that either end stops at, a break where both ends hear up to the same stretch, and a silence that
-  the other end hasn't reached. So if each end stops at its nearest fault, one fault or two are put
-  on the right stretches. That the ends do stop there is only tested.
+- Every stretch that an end blames is reported as shorted.
+- Given where each end stops, the only other faults that are reported are a break where both ends
+  hear up to the same stretch, and a silence that the other end hasn't reached. All are in cable
+  order. So if each end stops at its nearest fault, one fault or two are put on the right stretches.
+  That the ends do stop there is only tested.
 - The cable is only called sound if the two ends' reaches overlap.
 
 **Lists**

@@ -11,7 +11,7 @@ pub type FaultKind =
 
 pub data Fault { stretch: Stretch, kind: FaultKind }
 
-// Faults are in cable order. There are at most two, since an end can't see past its first.
+// Faults are in cable order. They are the first from each end, and any short that's cut out.
 pub type Condition =
   | sound
   | faulty(List<Fault>)
@@ -28,7 +28,7 @@ pub fn Condition.faults(self) -> List<Fault> {
 internal type Finding =
   | searching
   | short_at(Stretch)
-  | silence_at(Stretch)
+  | silence_at(Stretch, Stretch?)  // The second is a short further on, if it has cut one out.
   | far_end_at(Stretch)  // It heard the last detector, and can't tell about the stretch after that.
 
 internal fn diagnose(from_a: Finding, from_b: Finding) -> Condition {
@@ -38,18 +38,32 @@ internal fn diagnose(from_a: Finding, from_b: Finding) -> Condition {
 
   claim (result is :checking(_)) == (from_a is :searching or from_b is :searching)
   claim if result is :faulty(found) { not found.is_empty() }
-  claim match result.faults() {
-    [] | [_] => true
-    [first, last] => first.stretch < last.stretch
-    else => false
+  claim is_in_cable_order(result.faults())
+
+  // The cable is only sound if any end that stops early has been passed by the other.
+  claim if result is :sound {
+    from_a is not :short_at(_)
+      and from_b is not :short_at(_)
+      and if from_a is :silence_at(_, _) or from_b is :silence_at(_, _) {
+        from_a.stop() is some(a) and from_b.stop() is some(b) and a > b
+      }
   }
 
   var faults = List<Fault>()
-  if fault_seen(:a, from_a, from_b) is some(fault) { faults.push(fault) }
-  if fault_seen(:b, from_b, from_a) is some(fault) { faults.push_unique(fault) }
+  for stretch in 0..=wire.max_detectors {
+    invariant is_in_cable_order(faults) and every fault in faults { fault.stretch < stretch }
+    invariant every fault: Fault {
+      faults.has(fault) == (fault.stretch < stretch and is_blamed(fault, from_a, from_b))
+    }
 
-  // Shorts that come and go can leave each end blaming a stretch that's past the other's.
-  if faults.size == 2 and faults[0].stretch > faults[1].stretch { faults.swap(0, 1) }
+    invariant if faults.is_empty() and from_a.stop() is some(a) and from_b.stop() is some(b) {
+      (a >= stretch or fault_on(a, from_a, from_b) is none)
+        and (b >= stretch or fault_on(b, from_a, from_b) is none)
+    }
+
+    if fault_on(stretch, from_a, from_b) is some(kind) { faults.push(Fault { stretch, kind }) }
+  }
+
   if from_a is :searching or from_b is :searching {
     :checking(faults)
   } else if faults.is_empty() {
@@ -59,25 +73,34 @@ internal fn diagnose(from_a: Finding, from_b: Finding) -> Condition {
   }
 }
 
-fn fault_seen(end: End, own: Finding, other: Finding) -> Fault? {
-  match own {
-    :searching | :far_end_at(_) => none
-    :short_at(stretch) => Fault { stretch, kind: :shorted }
-    :silence_at(stretch) => Fault { stretch, kind: try explain_silence(end, stretch, other) }
-  }
+fn fault_on(stretch: Stretch, from_a: Finding, from_b: Finding) -> FaultKind? {
+  if from_a.short() == stretch or from_b.short() == stretch { return :shorted }
+  if from_a.silence() == stretch { return explain_silence(:a, stretch, from_b) }
+  if from_b.silence() == stretch { explain_silence(:b, stretch, from_a) } else { none }
 }
 
-// Returns none if the cable isn't to blame, or if the other end has a better name for the fault.
+// Returns none if the cable isn't to blame.
 fn explain_silence(end: End, stretch: Stretch, other: Finding) -> FaultKind? {
   match other {
     :searching => :silent
-    :short_at(stop) | :silence_at(stop) | :far_end_at(stop) => {
+    :short_at(stop) | :silence_at(stop, _) | :far_end_at(stop) => {
       has_crossed = if end == :a { stop < stretch } else { stop > stretch }
       if has_crossed { return none }
-      if stop != stretch { return :silent }
-      if other is :short_at(_) { none } else { :broken }
+      if stop == stretch { :broken } else { :silent }
     }
   }
+}
+
+fn Finding.short(self) -> Stretch? {
+  match self {
+    :searching | :far_end_at(_) => none
+    :short_at(stretch) => stretch
+    :silence_at(_, short) => short
+  }
+}
+
+fn Finding.silence(self) -> Stretch? {
+  if self is :silence_at(stretch, _) { stretch } else { none }
 }
 
 // The rest is for the claims, and is never compiled.
@@ -85,22 +108,35 @@ fn explain_silence(end: End, stretch: Stretch, other: Finding) -> FaultKind? {
 internal spec fn Finding.stop(self) -> Stretch? {
   match self {
     :searching => none
-    :short_at(stretch) | :silence_at(stretch) | :far_end_at(stretch) => stretch
+    :short_at(stretch) | :silence_at(stretch, _) | :far_end_at(stretch) => stretch
   }
+}
+
+spec fn is_in_cable_order(faults: [Fault]) -> Bool {
+  every index in 1..faults.size { faults[index - 1].stretch < faults[index].stretch }
+}
+
+spec fn Finding.has_cut_out(self, at: Stretch) -> Bool {
+  self == :short_at(at) or (self is :silence_at(_, short) and short == at)
+}
+
+spec fn Finding.is_silent_beyond(self, at: Stretch) -> Bool {
+  self is :silence_at(stretch, _) and stretch == at
 }
 
 // A stretch is shorted if either end says so, and broken if both ends hear up to it and no further.
 // It's silent if one end hears nothing beyond it, and the other hasn't got that far.
 internal spec fn is_blamed(fault: Fault, from_a: Finding, from_b: Finding) -> Bool {
   at = fault.stretch
-  is_short = from_a == :short_at(at) or from_b == :short_at(at)
+  is_short = from_a.has_cut_out(at) or from_b.has_cut_out(at)
   match fault.kind {
     :shorted => is_short
     :broken => not is_short
       and from_a.stop() == at
       and from_b.stop() == at
-      and (from_a is :silence_at(_) or from_b is :silence_at(_))
-    :silent => (from_a == :silence_at(at) and (if from_b.stop() is some(stop) { stop > at }))
-      or (from_b == :silence_at(at) and (if from_a.stop() is some(stop) { stop < at }))
+      and (from_a.is_silent_beyond(at) or from_b.is_silent_beyond(at))
+    :silent => not is_short
+      and ((from_a.is_silent_beyond(at) and (if from_b.stop() is some(stop) { stop > at }))
+        or (from_b.is_silent_beyond(at) and (if from_a.stop() is some(stop) { stop < at })))
   }
 }

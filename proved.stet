@@ -66,7 +66,7 @@ pub fn dust_period_starts_again(edit driver: Driver, address: Address, slots: Si
 // What an end finds when every detector works, and the nearest fault to it is on this stretch.
 spec fn finding_at(stretch: Stretch, is_short: Bool, far_end: Stretch) -> Finding {
   if is_short { return :short_at(stretch) }
-  if stretch == far_end { :far_end_at(stretch) } else { :silence_at(stretch) }
+  if stretch == far_end { :far_end_at(stretch) } else { :silence_at(stretch, none) }
 }
 
 pub proof fn a_whole_ring_is_sound(size: DetectorCount) {
@@ -95,6 +95,13 @@ pub proof fn two_faults_are_both_named(
   claim found is :faulty([near, far])
     and near == (Fault { stretch: first, kind: if is_first_short { :shorted } else { :silent } })
     and far == Fault { stretch: last, kind: if is_last_short { :shorted } else { :silent } }
+
+  spec faults = found.faults()
+  prove faults.has(Fault { stretch: first, kind: if is_first_short { :shorted } else { :silent } })
+  prove faults.has(Fault { stretch: last, kind: if is_last_short { :shorted } else { :silent } })
+  prove every fault in faults { fault.stretch == first or fault.stretch == last }
+  prove if faults.size > 2 { faults[0].stretch < faults[1].stretch < faults[2].stretch }
+  prove faults.size == 2
 }
 
 pub proof fn an_answer_and_a_call_are_both_read(asked: Address, reading: u8, caller: Address) {

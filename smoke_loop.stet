@@ -392,7 +392,10 @@ spec fn Driver.finding(self, end: End) -> Finding {
   match walk.reach {
     none => :searching
     some(reach) if reach == @size => :far_end_at(@stretch_from(end, reach))
-    some(reach) => :silence_at(@stretch_from(end, reach))
+    some(reach) => :silence_at(
+      @stretch_from(end, reach),
+      if walk.short is some(short) { @stretch_from(end, short) } else { none },
+    )
   }
 }
 

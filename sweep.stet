@@ -53,7 +53,7 @@ pub fn Sweep.finding(self, end: End) -> Finding {
   if reach == @size {
     :far_end_at(@stretch_at(end, reach))
   } else {
-    :silence_at(@stretch_at(end, reach))
+    :silence_at(@stretch_at(end, reach), @short.map(short => @stretch_at(end, short)))
   }
 }
 
