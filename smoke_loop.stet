@@ -166,7 +166,7 @@ pub fn Driver.step(edit self) uses wire.Line {
 
 // Clears every alarm. A detector that still has smoke raises its alarm again.
 pub fn Driver.reset_alarms(edit self) {
-  claim @size == old @size and @slot == old @slot and @dust_period == old @dust_period
+  claim identical(self, Driver { ..old self, detectors: @detectors, hushes: @hushes })
   claim every address in 1..=@size { @detectors[address].is_reset_of((old @detectors)[address]) }
   claim every hush in @hushes { hush is none }
 
@@ -458,9 +458,10 @@ spec fn is_heard_across(end: End, stretch: Int) -> Bool {
 
 // Whether this step powered the stretch, and then found the end's breaker tripped.
 spec fn trips_on(end: End, stretch: Int, is_at_terminal: Bool) -> Bool {
-  (any Line.is_fed(asked) returned is_fed { asked == end and not is_fed })
+  (last Line.is_fed(end) returned false)
     and if is_at_terminal {
-      any Line.feed(fed) returned _ { fed == end }
+      (any Line.feed(fed) returned _ { fed == end })
+        and after Line.feed(_) returned _ { Line.is_fed(end) called }
     } else {
       any Line.exchange(from, frame) returned _ {
         from == end
