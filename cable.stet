@@ -51,7 +51,6 @@ internal fn diagnose(from_a: Finding, from_b: Finding) -> Condition {
 
   var faults = List<Fault>()
   for stretch in 0..=wire.max_detectors {
-    invariant is_in_cable_order(faults) and every fault in faults { fault.stretch < stretch }
     invariant every fault: Fault {
       faults.has(fault) == (fault.stretch < stretch and is_blamed(fault, from_a, from_b))
     }

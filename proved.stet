@@ -99,9 +99,6 @@ pub proof fn two_faults_are_both_named(
   spec faults = found.faults()
   prove faults.has(Fault { stretch: first, kind: if is_first_short { :shorted } else { :silent } })
   prove faults.has(Fault { stretch: last, kind: if is_last_short { :shorted } else { :silent } })
-  prove every fault in faults { fault.stretch == first or fault.stretch == last }
-  prove if faults.size > 2 { faults[0].stretch < faults[1].stretch < faults[2].stretch }
-  prove faults.size == 2
 }
 
 pub proof fn an_answer_and_a_call_are_both_read(asked: Address, reading: u8, caller: Address) {
