@@ -6,6 +6,20 @@ SPEC.md is a short brief, so these were decided here. The owner may want other a
   drowns out the calls of lower addresses, so their fires wait for a routine poll, which can take
   about 10 s on 255 detectors. No request can silence it, so closing that needs a change to the wire
   protocol, such as letting a request choose whose call wins. For now the crew is told to replace it.
+- If the protocol changes, should each request also carry a count of resets? Today a hush is lifted
+  by a request that a detector can miss, if one stretch mends and another breaks just after a reset
+  while other fires are still burning. Its next fire then waits for a routine poll. With a count,
+  any request would lift an old hush.
+- Should an alarm need a second reading? One is enough today, which keeps it to 5 slots. But a line
+  that's all noise passes the check by chance, and raised a false alarm about every 20 minutes when
+  it was tried. At addresses 14 and 255, one burst on a silent line can pass too, and at 255 it's a
+  fire.
+- Should the crew be told of trips that can't be placed? A short that's gone whenever its stretch is
+  tried is never found. While it keeps tripping, the report only says "still being checked", and
+  fires wait for the power to come back. Afterwards it says "sound".
+- Should the crew be able to say that a detector has been cleaned? Today its correction falls by one
+  a poll, which takes a minute or two on 255 detectors. A fire that starts then needs up to 60 of
+  smoke, and not 40.
 - It names no hardware. The frames, the levels (clean air 25, alarm 40 above that, dust cap 20) and
   the 10 ms slot are this package's own, and follow no maker's protocol or fire standard.
 - Should the driver retest a short by itself while rooms beyond it are unreachable? Today that waits
@@ -15,6 +29,7 @@ SPEC.md is a short brief, so these were decided here. The owner may want other a
   have no cover until the retest. The simulator's cable only changes between slots, so it can't
   show this.
 - It doesn't say that anything is saved, so a new driver starts with no alarms and no corrections.
+  A detector with 40 or more of dust then shows as a fire until it's cleaned, with no service notice.
 
 ## Rules that must always hold
 1. An alarm stays on until someone resets it, whatever happens to the cable.
@@ -32,6 +47,7 @@ SPEC.md is a short brief, so these were decided here. The owner may want other a
   An end that's found off before its move just starts again.
 - A short is forgotten without a retest if the other end hears a detector across it.
 - A break is reported once two passes in a row stop there, and is taken back by itself when mended.
+  One that comes and goes can be put on the wrong stretch until two later passes agree.
 - One checked reading is enough for an alarm. A reset clears them all, even of unreachable detectors.
 - A correction grows by one after a whole dust period of higher readings, and never during an alarm.
   The period starts at the first such reading, and starts again if the detector becomes unreachable.

@@ -57,9 +57,10 @@ with the simulator.
   halves are fed.
 - **Polling.** The ends take turns, and each goes round the whole ring. A break is where both stop.
 - **Alarms.** A detector that sees a fire calls during any poll, and is asked in the next slot. The
-  alarm is latched within 5 slots, plus 4 for each higher address that's calling too. A trip or noise
-  delays that. In two cases a fire waits for its routine poll, which takes up to 4 × (size + 2)
-  slots, and 8 more for each detector that can't answer:
+  alarm is latched within 5 slots, plus 4 for each higher address that's calling too. Noise delays that,
+  and after a trip a fire waits for power to get back to it, about 2 × size slots at worst. In two
+  cases a fire waits for its routine poll, which takes up to 4 × (size + 2) slots, and 8 more for
+  each detector that can't answer:
   - A faulty detector at a higher address is stuck calling. The crew's report names it.
   - Its detector was in alarm before the last reset, and missed both ends' requests to call again.
     That takes one stretch mending and another breaking between those two requests, a few slots apart.
@@ -74,8 +75,8 @@ These hold whatever the line does, unless they say otherwise.
   or more, so a reading of 85 is always a fire.
 - If an end is on and stays on, hears a detector's call, and gets its answer of fire when it asks,
   that alarm is latched within 5 slots. This assumes that the call is heard, which is only tested.
-- The driver never tells a detector to call at more than its alarm level, and only lowers that level
-  once the detector has answered a request with the new one.
+- The driver never tells a detector to call at more than its alarm level. An alarm level only falls
+  once the detector has answered a request to call at the lower one.
 - It never hushes a detector whose alarm isn't latched. After a reset, each end lifts every hush in
   each of its requests, until one of them is answered.
 - An installed detector whose call is heard during a routine poll is asked in the next slot, or
@@ -92,15 +93,17 @@ These hold whatever the line does, unless they say otherwise.
   row from the second on.
 
 **Cable**
-- An end blames a short only on a stretch that has tripped it twice, each time as it powered that
-  stretch. It never feeds, or closes a switch onto, a stretch that it currently blames.
+- An end blames a short on a stretch only after two trips, each during a slot in which it fed that
+  stretch or closed the switch onto it. On real cable, a short elsewhere could flicker in just those
+  slots. An end never feeds, or closes a switch onto, a stretch that it currently blames.
 - An end is only left blaming no short by a retest, or when the other end hears a detector across it.
 - Every stretch that an end blames is reported as shorted.
 - Given where each end stops, the only other faults that are reported are a break where both ends
   hear up to the same stretch, and a silence that the other end hasn't reached. All are in cable
   order. So if each end stops at its nearest fault, one fault or two are put on the right stretches.
   That the ends do stop there is only tested.
-- The cable is only called sound if the two ends' reaches overlap.
+- The cable is only called sound if the two ends' reaches overlap. A reach is only updated after two
+  passes, so a new break isn't reported until then.
 
 **Lists**
 - Every installed detector is listed once. It's listed as answering exactly when its last checked
@@ -112,10 +115,11 @@ These hold whatever the line does, unless they say otherwise.
 **The wire and the driver**
 - A pulse is a window that's 10 mA or more above the standing current.
 - Noise in up to three windows can't change an answer's reading, or turn silence into a fire. Three
-  can turn silence into a harmless answer. Heavier noise can pass the 16-bit check by chance.
-- A step ends, and makes at most one feed or exchange. The driver can't panic, unless it's given an
-  address that isn't installed or runs for 2^56 slots. It allocates nothing in a step, which is
-  checked with the simulator as the line.
+  can turn silence into an answer with no fire, which lists a lost detector as answering for a while.
+  Heavier noise can pass the 16-bit check by chance, and raise a false alarm.
+- A step ends if the line's calls do, and makes at most one feed or exchange. The driver can't panic,
+  unless it's given an address that isn't installed or runs for 2^56 slots. It allocates nothing in a
+  step, which is checked with the simulator as the line.
 
 ## What's only tested
 Generated histories mix cable faults, failed and stuck detectors, smoke, dust, noise, resets and
