@@ -173,3 +173,19 @@ test "noise just after a reset doesn't leave a detector hushed" {
   rig.ring.set_smoke(10, 40)
   _ = rig.slots_until_alarm(10, alarm_slots)
 }
+
+test "a break that moves just after a reset doesn't leave a detector hushed" {
+  var rig = Rig(30)
+  rig.ring.set_cable(10, :broken)
+  rig.run(512)
+  for address in [9, 17, 28] { rig.ring.set_smoke(address, 200) }
+  rig.run(517)
+  rig.ring.set_smoke(17, 0)
+  rig.driver.reset_alarms()
+  rig.run(2)
+  rig.ring.set_cable(10, :sound)
+  rig.ring.set_cable(19, :broken)
+  rig.run(1060)
+  rig.ring.set_smoke(17, 200)
+  _ = rig.slots_until_alarm(17, 5)
+}
