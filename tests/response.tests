@@ -2,7 +2,7 @@
 
 import ../simulator { Noise }
 import ../smoke_loop { alarm_slots }
-import ../wire { Address, DetectorCount }
+import ../wire { Address, DetectorCount, Stretch }
 import ./history { Dust, History, ShortPeriod, SmallSize, Trial }
 
 // Gives a room the least smoke that's a fire there.
@@ -91,4 +91,48 @@ test "once any history has died down, no other detector delays a fire" (
   trial.start_fire(room)
   trial.run(alarm_slots)
   if trial.can_answer(room) { expect trial.rig.driver.status(room).is_in_alarm }
+}
+
+// What happens before one slot. Moving the ring's only break costs no detector its power, so it
+// keeps its hush, but it can miss any number of requests.
+type Upset = move_break(Stretch) | lose_request | reset | nothing
+
+type Upsets = List<Upset> where it.size <= 12
+
+fn Trial.move_break(edit self, stretch: Stretch) {
+  if @cable.find(:broken) is some(broken) { @apply(:cable(broken, :sound)) }
+  @apply(:cable(stretch, :broken))
+}
+
+test "whatever the line does around a reset, each room's next fire is latched in time" (
+  break_at: Stretch,
+  fires: [Address; 4],
+  upsets: Upsets,
+) {
+  set_time_limit(120s)
+  var burning = Trial(30)
+  burning.move_break(break_at)
+  for fire in fires { burning.apply(:smoke(fire, 200)) }
+  burning.rig.run(200)
+  for put_out in fires {
+    burning.rig.run(1)
+    var trial = copy burning
+    trial.apply(:smoke(put_out, 0))
+    trial.apply(:reset)
+    for upset in upsets {
+      match upset {
+        :move_break(stretch) => trial.move_break(stretch)
+        :lose_request => trial.apply(:spoil_request(0))
+        :reset => trial.apply(:reset)
+        :nothing => {}
+      }
+
+      trial.rig.run(1)
+    }
+
+    for _ in 0..20 {
+      trial.expect_fire_to_be_heard(trial.room_at(put_out))
+      trial.rig.run(1)
+    }
+  }
 }
