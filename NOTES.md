@@ -6,10 +6,6 @@ SPEC.md is a short brief, so these were decided here. The owner may want other a
   drowns out the calls of lower addresses, so their fires wait for a routine poll, which can take
   about 10 s on 255 detectors. No request can silence it, so closing that needs a change to the wire
   protocol, such as letting a request choose whose call wins. For now the crew is told to replace it.
-- If the protocol changes, should each request also carry a count of resets? Today a hush is lifted
-  by a request that a detector can miss, if one stretch mends and another breaks just after a reset
-  while other fires are still burning. Its next fire then waits for a routine poll. With a count,
-  any request would lift an old hush.
 - Should an alarm need a second reading? One is enough today, which keeps it to 5 slots. But a line
   that's all noise passes the check by chance, and raised a false alarm about every 20 minutes when
   it was tried. At addresses 14 and 255, one burst on a silent line can pass too, and at 255 it's a
@@ -34,7 +30,8 @@ SPEC.md is a short brief, so these were decided here. The owner may want other a
 ## Rules that must always hold
 1. An alarm stays on until someone resets it, whatever happens to the cable.
 2. A fire in a room that the driver can reach raises the alarm within a fixed number of slots,
-   however many detectors the ring has. README.md gives the number, and what can add to it.
+   however many detectors the ring has, and after any reset. README.md gives the number, and what
+   can add to it.
 3. Dust correction never exceeds its cap and only creeps up, so it can't hide a slow fire.
 4. A detector whose correction reaches the cap gets a service notice.
 5. Every installed detector is listed as answering or unreachable, and one that has gone quiet

@@ -58,12 +58,12 @@ with the simulator.
 - **Polling.** The ends take turns, and each goes round the whole ring. A break is where both stop.
 - **Alarms.** A detector that sees a fire calls during any poll, and is asked in the next slot. The
   alarm is latched within 5 slots, plus 4 for each higher address that's calling too. Noise delays that,
-  and after a trip a fire waits for power to get back to it, about 2 × size slots at worst. In two
-  cases a fire waits for its routine poll, which takes up to 4 × (size + 2) slots, and 8 more for
-  each detector that can't answer:
-  - A faulty detector at a higher address is stuck calling. The crew's report names it.
-  - Its detector was in alarm before the last reset, and missed both ends' requests to call again.
-    That takes one stretch mending and another breaking between those two requests, a few slots apart.
+  and after a trip a fire waits for power to get back to it, about 2 × size slots at worst. Below a
+  detector that's stuck calling, a fire waits for its routine poll.
+- **Resets.** A detector is hushed once its alarm is latched. Every request carries a count of
+  resets, so the first one that it hears after a reset lets it call again. The count has 15 bits: to
+  be fooled, a detector would have to keep its power and hear nothing through 32,768 rounds of alarm
+  and reset.
 - **Dust.** Clean air reads 25, and a fire is 65 plus the detector's correction, whose cap is 20.
 
 ## What's proved
@@ -77,8 +77,8 @@ These hold whatever the line does, unless they say otherwise.
   that alarm is latched within 5 slots. This assumes that the call is heard, which is only tested.
 - The driver never tells a detector to call at more than its alarm level. An alarm level only falls
   once the detector has answered a request to call at the lower one.
-- It never hushes a detector whose alarm isn't latched. After a reset, each end lifts every hush in
-  each of its requests, until one of them is answered.
+- It never hushes a detector whose alarm isn't latched. Every request carries the count of resets,
+  which moves on at each reset that follows a hush. That this ends the hush is only tested.
 - An installed detector whose call is heard during a routine poll is asked in the next slot, or
   hushed by that end's next request.
 - A detector is listed as stuck calling after three answers in a row with a false call, and until it

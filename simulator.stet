@@ -3,7 +3,7 @@
 
 pub module
 
-import ./wire { Address, Currents, DetectorCount, End, Line, Pulses, Request, Stretch }
+import ./wire { Address, Currents, DetectorCount, End, Era, Line, Pulses, Request, Stretch }
 
 pub type Cable = sound | broken | shorted
 
@@ -21,7 +21,7 @@ const clean_reading = 25
 const detectors_per_milliamp = 4
 
 // What a detector forgets when it loses power.
-type Memory { is_closed: Bool = false, call_level: u8 = 65, is_hushed: Bool = false }
+type Memory { is_closed: Bool = false, call_level: u8 = 65, hushed_in: Era? = none }
 
 type Detector { health: Health = :working, dust: u8 = 0, smoke: u8 = 0, memory: Memory = Memory {} }
 
@@ -129,8 +129,12 @@ fn Ring.deliver(edit self, end: End, request: Request) -> Pulses {
   for address in first..first + powered {
     edit detector = @detectors[address - 1]
     if detector.health == :dead { continue }
-    if request.hush is none { detector.memory.is_hushed = false }
-    if request.hush == address { detector.memory.is_hushed = true }
+    if request.hush == address {
+      detector.memory.hushed_in = request.era
+    } else if request.hush is none or detector.memory.hushed_in != request.era {
+      detector.memory.hushed_in = none
+    }
+
     if request.to == address { detector.memory.call_level = request.call_level }
     if detector.health == :mute { continue }
     if request.to == address { answer = wire.answer_pulses(address, detector.reading()) }
@@ -184,7 +188,7 @@ fn Ring.trace_power(self, end: End) -> Size? {
 fn Detector.reading(self) -> u8 { u8(min(clean_reading + Int(@dust) + Int(@smoke), 255)) }
 
 fn Detector.is_calling(self) -> Bool {
-  @health == :babbling or (not @memory.is_hushed and @reading() >= @memory.call_level)
+  @health == :babbling or (@memory.hushed_in is none and @reading() >= @memory.call_level)
 }
 
 fn draw(standing: u8, pulses: Pulses) -> Currents {

@@ -4,8 +4,9 @@ fn Ring.ask(
   to: Address,
   closes_switch: Bool = false,
   hush: Address? = none,
+  era: Era = 0,
 ) -> Pulses {
-  request = Request { to, closes_switch, call_level: 65, hush }
+  request = Request { to, closes_switch, call_level: 65, hush, era }
   with Line = edit self { Line.exchange(end, request.frame()).pulses() }
 }
 
@@ -76,6 +77,17 @@ test "the highest caller is heard until it's hushed" {
   expect wire.caller_in(ring.ask(:a, 1, hush: 3)) == 2
   expect wire.caller_in(ring.ask(:a, 1, hush: 2)) is none
   expect wire.caller_in(ring.ask(:a, 1)) == 3
+}
+
+test "a hush ends at any request from another era" {
+  var ring = Ring(2)
+  ring.power(:a, [1])
+  ring.set_smoke(2, 40)
+  _ = ring.ask(:a, 1, hush: 2, era: 7)
+  _ = ring.ask(:a, 1, hush: 1, era: 7)
+  expect not ring.is_calling(2)
+  _ = ring.ask(:a, 1, hush: 1, era: each(0, 8, 7 + 256))
+  expect ring.is_calling(2)
 }
 
 test "noise spoils one exchange" {

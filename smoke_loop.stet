@@ -9,7 +9,7 @@ must only panic explicitly
 import ./cable { Condition, Fault, Finding }
 import ./detector { Detector, Timing }
 import ./sweep { Depth, Sweep }
-import ./wire { Address, DetectorCount, End, Line, Pulses, Request, Stretch }
+import ./wire { Address, DetectorCount, End, Era, Line, Pulses, Request, Stretch }
 
 pub type Correction = detector.Correction
 pub type DustPeriod = detector.DustPeriod
@@ -53,6 +53,7 @@ pub type Driver {
   call: Call? = none,
   // Each end repeats this in every request, so that hushing a detector doesn't take a slot.
   hushes: [Address?; 2] = [none, none],
+  era: Era = 0,
 } where sweeps[0].size == size and sweeps[1].size == size and (call?.from else 0) <= size
   claim every hush in @hushes {
     if hush is some(address) { @detectors[address].is_in_alarm }
@@ -105,14 +106,9 @@ pub fn Driver.step(edit self) uses wire.Line {
       and request.call_level <= 65 + @status(request.to).correction
   }
 
-  // An end repeats its hush, or its lifting of them all, until an answer shows that it got through.
-  claim every end: End {
-    @hushes[Int(end)] == (old @hushes)[Int(end)]
-      or any Line.exchange(from, frame) returned currents {
-        from == end
-          and Request.from_frame(frame) is some(request)
-          and wire.reading_in(currents.pulses(), request.to) is not none
-      }
+  // Only a reset ends an era, and it can tell whether that era had a hush.
+  claim @era == old @era and every end: End {
+    if (old @hushes)[Int(end)] is not none { @hushes[Int(end)] is not none }
   }
 
   // A call that's heard in a turn is dealt with at once, to make way for lower addresses: the
@@ -166,11 +162,15 @@ pub fn Driver.step(edit self) uses wire.Line {
 
 // Clears every alarm. A detector that still has smoke raises its alarm again.
 pub fn Driver.reset_alarms(edit self) {
-  claim identical(self, Driver { ..old self, detectors: @detectors, hushes: @hushes })
+  claim identical(self, Driver { ..old self, detectors: @detectors, hushes: @hushes, era: @era })
   claim every address in 1..=@size { @detectors[address].is_reset_of((old @detectors)[address]) }
   claim every hush in @hushes { hush is none }
+  claim @era == (old @era + Int(any hush in old @hushes { hush is not none })) % 32_768
 
   for edit known in @detectors { known.reset_alarm() }
+
+  // An era with no hush is kept, so that a run of resets can't bring an old one's number round.
+  if @hushes.any(hush => hush is not none) { @era = (@era + 1) % wire.era_count }
   @hushes = [none, none]
 }
 
@@ -301,7 +301,7 @@ fn Driver.poll(edit self, end: End, address: Address, closes_switch: Bool) -> Bo
 
   // Only noise can make a call from an address that isn't installed.
   if wire.caller_in(pulses) is some(from) and from <= @size {
-    if @may_hush(from, address) { @hushes[Int(end)] = from } else { @call = Call { end, from } }
+    if @detectors[from].is_in_alarm { @hushes[Int(end)] = from } else { @call = Call { end, from } }
   }
 
   @has_just_answered(address)
@@ -313,14 +313,9 @@ fn Driver.answer_call(edit self, call: Call) {
   claim @has_recorded_answers(old self)
 
   _ = @ask(call.end, call.from, closes_switch: false)
-  if @may_hush(call.from, asked: call.from) { @hushes[Int(call.end)] = call.from }
-}
 
-// A caller is only hushed once its alarm is latched, so it calls again if its answer is lost. And
-// only an answer shows that this slot's request got through, which may be the one that lets hushed
-// detectors call again after a reset.
-fn Driver.may_hush(self, caller: Address, asked: Address) -> Bool {
-  @detectors[caller].is_in_alarm and @has_just_answered(asked)
+  // A caller is only hushed once its alarm is latched, so it calls again if its answer is lost.
+  if @detectors[call.from].is_in_alarm { @hushes[Int(call.end)] = call.from }
 }
 
 fn Driver.has_just_answered(self, address: Address) -> Bool {
@@ -339,6 +334,7 @@ fn Driver.ask(edit self, end: End, address: Address, closes_switch: Bool) -> Pul
     closes_switch,
     call_level: @detectors[address].call_level(),
     hush: @hushes[Int(end)],
+    era: @era,
   }
 
   pulses = Line.exchange(end, request.frame()).pulses()
@@ -483,6 +479,7 @@ spec fn Driver.may_send(self, end: End, request: Request) -> Bool {
     and request.call_level
       == 65 + @status(request.to).correction - Int(@detectors[request.to].is_falling)
     and request.hush == @hushes[Int(end)]
+    and request.era == @era
     and (if request.hush is some(address) { @detectors[address].is_in_alarm })
     and if request.closes_switch and @sweeps[Int(end)].short is some(depth) {
       stretch_beyond(end, request.to) != @stretch_from(end, depth)

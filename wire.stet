@@ -17,12 +17,17 @@ pub type DetectorCount = Int where 1 <= it <= max_detectors
 pub type Stretch = Int where 0 <= it <= max_detectors
 pub type End = a | b
 
+// An era is the time from one reset of alarms to the next. Its number has 15 bits, and wraps round.
+pub const era_count = 1 << 15
+
+pub type Era = Int where 0 <= it < era_count
+
 // The panel's two terminals. Each has a breaker that cuts its power as soon as it meets a short.
 pub port Line {
   // Turns on one end's power, if it's off. This takes a slot.
   feed(end: End)
 
-  // Sends a request's 48 bits from one end, and measures the current there. This takes a slot. A
+  // Sends a request's 56 bits from one end, and measures the current there. This takes a slot. A
   // detector answers before it closes its switch, and any breaker has tripped by the time that
   // this returns.
   exchange(end: End, frame: u64) -> Currents
@@ -40,6 +45,8 @@ pub data Request {
   // This is for every detector that hears it. The one that's named stops calling, and if none is
   // named, they may all call again.
   hush: Address?,
+  // A hush ends at the first request from another era, so it doesn't matter which ones are missed.
+  era: Era = 0,
 }
 
 // Milliamps drawn in one slot: first with every detector quiet, and then in each of 32 windows.
@@ -56,25 +63,28 @@ pub fn End.other(self) -> End {
   if self == :a { :b } else { :a }
 }
 
-// The bytes are, from the highest: address, switch, call level, hush, and two of check.
+// The bytes are, from the highest: address, two for the switch's bit and the era, call level, hush,
+// and two of check.
 pub fn Request.frame(self) -> u64 {
   claim Request.from_frame(result) == self
 
-  body = (u32(@to) << 24)
-    | (u32(Int(@closes_switch)) << 16)
-    | (u32(@call_level) << 8)
-    | u32(@hush else 0)
+  body = (u64(@to) << 32)
+    | (u64(Int(@closes_switch)) << 31)
+    | (u64(@era) << 16)
+    | (u64(@call_level) << 8)
+    | u64(@hush else 0)
 
-  (u64(body) << 16) | u64(request_check(body))
+  (body << 16) | u64(request_check(body))
 }
 
 // Reads a frame as a detector does. Returns none if it's damaged.
 pub fn Request.from_frame(frame: u64) -> Request? {
-  body = try u32.of(frame >> 16)
+  body = frame >> 16
   if u16.wrap(frame) != request_check(body) { return none }
   Request {
-    to: try Address.of(Int(body >> 24)),
-    closes_switch: u8.wrap(body >> 16) != 0,
+    to: try Address.of(Int(body >> 32)),
+    closes_switch: ((body >> 31) & 1) == 1,
+    era: Int((body >> 16) & 0x7fff),
     call_level: u8.wrap(body >> 8),
     hush: Address.of(Int(u8.wrap(body))),
   }
@@ -116,9 +126,10 @@ pub fn caller_in(pulses: Pulses) -> Address? { Address.of(Int(pulses >> 24)) }
 
 const check_start: u16 = 0xffff
 
-fn request_check(body: u32) -> u16 {
-  high = add_to_check(add_to_check(check_start, u8.wrap(body >> 24)), u8.wrap(body >> 16))
-  add_to_check(add_to_check(high, u8.wrap(body >> 8)), u8.wrap(body))
+fn request_check(body: u64) -> u16 {
+  var check = check_start
+  for byte in reverse 0..5 { check = add_to_check(check, u8.wrap(body >> (8 * byte))) }
+  check
 }
 
 // CRC-16 with the polynomial 0x1021, a byte at a time and without a table.

@@ -14,15 +14,16 @@ fn plain_check(bytes: [u8]) -> u16 {
 // This is the published check value of CRC-16/CCITT-FALSE.
 expect plain_check("123456789") == 0x29b1
 
-test "a request is its four bytes and their CRC" (request: Request) {
+test "a request is its five bytes and their CRC" (request: Request) {
   bytes = [
     u8(request.to),
-    u8(Int(request.closes_switch)),
+    u8(128 * Int(request.closes_switch) + request.era / 256),
+    u8(request.era % 256),
     request.call_level,
     u8(request.hush else 0),
   ]
   frame = request.frame().be_bytes()
-  expect frame[..] == concat([[0, 0], bytes, plain_check(bytes).be_bytes()])
+  expect frame[..] == concat([[0], bytes, plain_check(bytes).be_bytes()])
   expect Request.from_frame(request.frame()) == request
 }
 

@@ -181,11 +181,22 @@ test "a break that moves just after a reset doesn't leave a detector hushed" {
   for address in [9, 17, 28] { rig.ring.set_smoke(address, 200) }
   rig.run(517)
   rig.ring.set_smoke(17, 0)
-  rig.driver.reset_alarms()
+  for _ in 0..each(1, wire.era_count) { rig.driver.reset_alarms() }
   rig.run(2)
   rig.ring.set_cable(10, :sound)
   rig.ring.set_cable(19, :broken)
   rig.run(1060)
   rig.ring.set_smoke(17, 200)
   _ = rig.slots_until_alarm(17, 5)
+}
+
+test "a fire is latched again after every reset, as the eras' numbers wrap round" {
+  var rig = Rig.running(20)
+  rig.ring.set_smoke(7, 40)
+  for _ in 0..wire.era_count + 2 {
+    _ = rig.slots_until_alarm(7, alarm_slots)
+    rig.run(4)
+    expect not rig.ring.is_calling(7)
+    rig.driver.reset_alarms()
+  }
 }
