@@ -200,3 +200,14 @@ test "a fire is latched again after every reset, as the eras' numbers wrap round
     rig.driver.reset_alarms()
   }
 }
+
+test "one stuck detector adds no more than 8 slots to a fire, and two no more than 16" {
+  (is_pair, fire, limit) = each((false, 100, 13), (true, 100, 21), (true, 1, 21), (true, 255, 21))
+  stuck: List<Int> = if is_pair { [50, 200] } else { [255] }
+  var rig = Rig(255)
+  rig.run(5000)
+  for address in stuck { rig.ring.set_health(address, :babbling) }
+  rig.run(5000)
+  rig.ring.set_smoke(fire, 200)
+  _ = rig.slots_until_alarm(fire, limit)
+}
