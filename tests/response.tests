@@ -11,26 +11,19 @@ fn Trial.start_fire(edit self, room: Address) {
   @apply(:smoke(room, u8(max(smoke, 0))))
 }
 
-// The limit in README.md, given the higher addresses that have called since the fire started.
-fn Trial.slots_allowed(self, rivals: List<Int>) -> Int {
-  if rivals.all(rival => @rooms[rival].health != :babbling) { return alarm_slots + 4 * rivals.size }
-
-  // One pass, in which a mute detector and the edge of a break are each tried three times.
-  4 * (@size + 2 + 2 * @rooms.count(room => room.health == :mute))
-}
-
-// Tries a fire on a copy of the trial. It's timed for as long as its detector has power.
+// Tries a fire on a copy of the trial. It's timed for as long as its detector has power, and each
+// other detector that calls meanwhile adds 4 slots, whether it's stuck or has a fire.
 fn Trial.expect_fire_to_be_heard(self, room: Address) {
   if not @can_pulse(room) or @rig.driver.status(room).is_in_alarm { return }
   var trial = copy self, rivals = List<Int>(), slots = 0
   trial.rig.ring.disturb(Noise {})
   trial.start_fire(room)
   while trial.rig.ring.has_power(room) and not trial.rig.driver.status(room).is_in_alarm {
-    for other in room + 1..=@size {
-      if trial.rig.ring.is_calling(other) { rivals.push_unique(other) }
+    for other in 1..=@size {
+      if other != room and trial.rig.ring.is_calling(other) { rivals.push_unique(other) }
     }
 
-    expect slots < trial.slots_allowed(rivals)
+    expect slots < alarm_slots + 4 * rivals.size
     trial.rig.run(1)
     slots += 1
   }
@@ -69,6 +62,23 @@ test "the limit is the same on a dusty ring of any size" (
   var trial = Trial(size, dust_period)
   trial.apply(:dust_everywhere(dust % 40))
   trial.rig.settle()
+  trial.play_with_fires(history, [room])
+}
+
+type Callers = List<Address> where it.size <= 5
+
+test "among stuck detectors and other fires, a fire is latched in time on a ring of any size" (
+  size: DetectorCount,
+  stuck: Callers,
+  fires: Callers,
+  history: History,
+  room: Address,
+) {
+  set_time_limit(120s)
+  var trial = Trial(size)
+  for address in stuck { trial.apply(:health(address, :babbling)) }
+  trial.rig.settle()
+  for address in fires { trial.apply(:smoke(address, 200)) }
   trial.play_with_fires(history, [room])
 }
 
