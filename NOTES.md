@@ -2,10 +2,6 @@
 
 ## Open questions
 SPEC.md is a short brief, so these were decided here. The owner may want other answers.
-- Should alarms keep their fixed limit below a detector that's stuck calling? They don't today. It
-  drowns out the calls of lower addresses, so their fires wait for a routine poll, which can take
-  about 10 s on 255 detectors. No request can silence it, so closing that needs a change to the wire
-  protocol, such as letting a request choose whose call wins. For now the crew is told to replace it.
 - Should an alarm need a second reading? One is enough today, which keeps it to 5 slots. But a line
   that's all noise passes the check by chance, and raised a false alarm about every 20 minutes when
   it was tried. At addresses 14 and 255, one burst on a silent line can pass too, and at 255 it's a
@@ -29,9 +25,9 @@ SPEC.md is a short brief, so these were decided here. The owner may want other a
 
 ## Rules that must always hold
 1. An alarm stays on until someone resets it, whatever happens to the cable.
-2. A fire in a room that the driver can reach raises the alarm within a fixed number of slots,
-   however many detectors the ring has, and after any reset. README.md gives the number, and what
-   can add to it.
+2. A fire in a room that the driver can reach is latched within 5 slots, plus at most 8 for each
+   detector that's stuck calling and 4 for each other fire that's calling. That's on any size of
+   ring, and after any reset. Only noise and loss of power add to it.
 3. Dust correction never exceeds its cap and only creeps up, so it can't hide a slow fire.
 4. A detector whose correction reaches the cap gets a service notice.
 5. Every installed detector is listed as answering or unreachable, and one that has gone quiet

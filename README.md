@@ -56,10 +56,11 @@ with the simulator.
   then closes the switches one by one. The switch that trips it twice running stays open, and both
   halves are fed.
 - **Polling.** The ends take turns, and each goes round the whole ring. A break is where both stop.
-- **Alarms.** A detector that sees a fire calls during any poll, and is asked in the next slot. The
-  alarm is latched within 5 slots, plus 4 for each higher address that's calling too. Noise delays that,
-  and after a trip a fire waits for power to get back to it, about 2 × size slots at worst. Below a
-  detector that's stuck calling, a fire waits for its routine poll.
+- **Alarms.** A detector that sees a fire calls during any poll, and is asked in the slot after it's
+  heard. Each request says whose call wins, and the last one that was heard goes to the back. So the
+  alarm is latched within 5 slots, plus at most 4 for each other detector that's calling, whether it
+  has a fire or is stuck. Noise delays that, and after a trip a fire waits for power to get back to
+  it: about 2 × size slots at worst, or twice that while others are calling.
 - **Resets.** A detector is hushed once its alarm is latched. Every request carries a count of
   resets, so the first one that it hears after a reset lets it call again. The count has 15 bits: to
   be fooled, a detector would have to keep its power and hear nothing through 32,768 rounds of alarm
@@ -73,8 +74,9 @@ These hold whatever the line does, unless they say otherwise.
 - Only a reset ends an alarm.
 - An alarm starts exactly when a detector is asked and its checked reading is 65 plus its correction
   or more, so a reading of 85 is always a fire.
-- If an end is on and stays on, hears a detector's call, and gets its answer of fire when it asks,
-  that alarm is latched within 5 slots. This assumes that the call is heard, which is only tested.
+- A fire is latched within 5 slots, plus 4 for each other detector that's heard calling, even one that
+  never stops. This assumes that an end stays on, hears that fire's call or one that the request put
+  ahead of it, and gets its answer when it asks. That a detector does call is only tested.
 - The driver never tells a detector to call at more than its alarm level. An alarm level only falls
   once the detector has answered a request to call at the lower one.
 - It never hushes a detector whose alarm isn't latched. Every request carries the count of resets,

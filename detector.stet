@@ -83,10 +83,14 @@ pub fn Detector.record_caller(edit self, request: Request, reading: u8, caller: 
   claim @has_judged_call(old self, request, reading, caller)
 
   may_call = reading >= request.call_level and request.hush != request.to
+  may_be_calling = caller is some(heard)
+    and wire.place_from(request.first_caller, heard)
+      <= wire.place_from(request.first_caller, request.to)
+
   if caller == request.to and not may_call {
     if not @is_stuck_calling() { @false_calls += 1 }
-  } else if (caller else 0) < request.to or not @is_stuck_calling() {
-    // A higher caller would have drowned this one out, so that doesn't end a notice.
+  } else if not may_be_calling or not @is_stuck_calling() {
+    // An earlier caller would have drowned this one out, so that doesn't end a notice.
     @false_calls = 0
   }
 }
@@ -170,7 +174,9 @@ pub spec fn Detector.has_judged_call(
   if caller == request.to and (reading < request.call_level or request.hush == request.to) {
     @false_calls == min(before.false_calls + 1, 3)
   } else {
-    @false_calls == if before.false_calls == 3 and (caller else 0) >= request.to { 3 } else { 0 }
+    is_covered =
+      caller is some(heard) and request.call_pulses(heard) >= request.call_pulses(request.to)
+    @false_calls == if before.false_calls == 3 and is_covered { 3 } else { 0 }
   }
 }
 

@@ -1,23 +1,59 @@
 // Laws about several calls. This file is only here for its proofs, and can't be imported.
 
 import ./cable { Fault, Finding }
-import ./smoke_loop { Driver, line_shows_fire }
-import ./wire { Address, DetectorCount, End, Stretch }
+import ./smoke_loop { Driver, caller_of, line_shows_fire }
+import ./wire { Address, DetectorCount, End, Line, Request, Stretch }
 
-// Whatever the driver is doing, and whatever the other end meets, a fire is latched in five slots.
-pub fn fire_is_latched_in_five_slots(edit driver: Driver, end: End, address: Address) {
+// Whatever the driver is doing, and whatever the other end meets, a fire is latched in five slots,
+// plus four for each other detector that calls. Those may call as they like, hushed or not.
+pub fn fire_is_latched_in_time(edit driver: Driver, end: End, address: Address, rivals: [Address]) {
   require address <= driver.size
   proved require driver.is_powering(end)
 
-  claim if line_shows_fire(end, address, (old driver).status(address).correction) {
+  spec size = (old driver).size
+  spec correction = (old driver).status(address).correction
+  claim if line_shows_fire(size, end, address, correction) and hears_only(end, address, rivals) {
     driver.status(address).is_in_alarm
   }
 
-  driver.step()
-  driver.step()
-  driver.step()
-  driver.step()
-  driver.step()
+  limit = 5 + 4 * rivals.size
+  for passed in 0..limit {
+    invariant driver.size == size
+    invariant if line_shows_fire(size, end, address, correction)
+        and hears_only(end, address, rivals) {
+      driver.status(address).is_in_alarm
+        or (driver.is_powering(end)
+          and driver.status(address).correction == correction
+          and driver.slots_until_asked(end, address)
+              + 4 * count_ahead(rivals, address, driver.place(end, address))
+            <= limit - passed)
+    }
+
+    spec before = driver.place(end, address)
+    driver.step()
+    proof fewer_are_ahead(rivals, address, before, driver.place(end, address))
+  }
+}
+
+spec fn hears_only(end: End, address: Address, rivals: [Address]) -> Bool {
+  every Line.exchange(from, frame) returned currents {
+    if from == end and caller_of(frame, currents) is some(heard) {
+      heard == address or rivals.has(heard)
+    }
+  }
+}
+
+// How many rivals come before an address that has this place in the order.
+spec fn count_ahead(rivals: [Address], address: Address, place: Int) -> Int {
+  rivals.count(rival => wire.place_from(rival, address) <= place)
+}
+
+proof fn fewer_are_ahead(rivals: [Address], address: Address, before: Int, after: Int) {
+  spec passed = count_ahead(rivals, address, before) - count_ahead(rivals, address, after)
+  claim if after <= before { passed >= 0 }
+  claim every rival in rivals {
+    if after < wire.place_from(rival, address) <= before { passed >= 1 }
+  }
 }
 
 // A correction gains one for each dust period at most, however the readings go.
@@ -101,9 +137,16 @@ pub proof fn two_faults_are_both_named(
   prove faults.has(Fault { stretch: last, kind: if is_last_short { :shorted } else { :silent } })
 }
 
-pub proof fn an_answer_and_a_call_are_both_read(asked: Address, reading: u8, caller: Address) {
-  spec pulses = wire.answer_pulses(asked, reading) | wire.call_pulses(caller)
-  claim wire.reading_in(pulses, asked) == reading and wire.caller_in(pulses) == caller
+pub proof fn an_answer_and_a_call_are_both_read(request: Request, reading: u8, caller: Address) {
+  spec pulses = wire.answer_pulses(request.to, reading) | request.call_pulses(caller)
+  claim wire.reading_in(pulses, request.to) == reading and request.caller_in(pulses) == caller
+}
+
+pub proof fn the_earlier_of_two_calls_is_heard(request: Request, earlier: Address, later: Address) {
+  require wire.place_from(request.first_caller, earlier)
+    < wire.place_from(request.first_caller, later)
+
+  claim request.caller_in(max(request.call_pulses(earlier), request.call_pulses(later))) == earlier
 }
 
 pub proof fn silence_is_no_answer(asked: Address) { claim wire.reading_in(0, asked) is none }

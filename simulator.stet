@@ -10,7 +10,7 @@ pub type Cable = sound | broken | shorted
 pub type Health =
   | working
   | mute      // It obeys requests, but can't send a pulse.
-  | babbling  // It works, but never stops calling.
+  | babbling  // It works, but never stops calling, whatever it's told.
   | dead      // It does nothing, and its switch is open. One that's been taken down is the same.
 
 // Bits to flip in the next exchange, in the request on its way out and in the pulses that come
@@ -138,7 +138,7 @@ fn Ring.deliver(edit self, end: End, request: Request) -> Pulses {
     if request.to == address { detector.memory.call_level = request.call_level }
     if detector.health == :mute { continue }
     if request.to == address { answer = wire.answer_pulses(address, detector.reading()) }
-    if detector.is_calling() { call = wire.call_pulses(address) }
+    if detector.is_calling() { call = max(call, request.call_pulses(address)) }
   }
 
   answer | call

@@ -1,13 +1,19 @@
-fn Ring.ask(
+fn Ring.ask(edit self, end: End, to: Address, closes_switch: Bool = false) -> Pulses {
+  request = Request { to, closes_switch, call_level: 65, hush: none }
+  with Line = edit self { Line.exchange(end, request.frame()).pulses() }
+}
+
+// Returns whose call end A hears.
+fn Ring.listen(
   edit self,
-  end: End,
-  to: Address,
-  closes_switch: Bool = false,
   hush: Address? = none,
   era: Era = 0,
-) -> Pulses {
-  request = Request { to, closes_switch, call_level: 65, hush, era }
-  with Line = edit self { Line.exchange(end, request.frame()).pulses() }
+  first_caller: Address = 255,
+) -> Address? {
+  request = Request { to: 1, closes_switch: false, call_level: 65, hush, era, first_caller }
+  with Line = edit self {
+    request.caller_in(Line.exchange(:a, request.frame()).pulses())
+  }
 }
 
 // Feeds an end, and closes the given switches in order.
@@ -73,20 +79,30 @@ test "the highest caller is heard until it's hushed" {
   ring.set_smoke(2, 40)
   ring.set_smoke(3, 255)
   ring.set_smoke(4, 39)
-  expect wire.caller_in(ring.ask(:a, 1)) == 3
-  expect wire.caller_in(ring.ask(:a, 1, hush: 3)) == 2
-  expect wire.caller_in(ring.ask(:a, 1, hush: 2)) is none
-  expect wire.caller_in(ring.ask(:a, 1)) == 3
+  expect ring.listen() == 3
+  expect ring.listen(hush: 3) == 2
+  expect ring.listen(hush: 2) is none
+  expect ring.listen() == 3
+}
+
+test "a request chooses whose call wins, but can't stop a detector that's stuck" {
+  var ring = Ring(5)
+  ring.power(:a, [1, 2, 3, 4])
+  ring.set_health(4, :babbling)
+  (first_caller, winner) = each((5, 4), (4, 4), (3, 2), (2, 2), (1, 4))
+  expect ring.listen(hush: 4, first_caller: first_caller) == 4
+  ring.set_smoke(2, 40)
+  expect ring.listen(hush: 4, first_caller: first_caller) == winner and ring.is_calling(4)
 }
 
 test "a hush ends at any request from another era" {
   var ring = Ring(2)
   ring.power(:a, [1])
   ring.set_smoke(2, 40)
-  _ = ring.ask(:a, 1, hush: 2, era: 7)
-  _ = ring.ask(:a, 1, hush: 1, era: 7)
+  _ = ring.listen(hush: 2, era: 7)
+  _ = ring.listen(hush: 1, era: 7)
   expect not ring.is_calling(2)
-  _ = ring.ask(:a, 1, hush: 1, era: each(0, 8, 7 + 256))
+  _ = ring.listen(hush: 1, era: each(0, 8, 7 + 256))
   expect ring.is_calling(2)
 }
 

@@ -9,7 +9,7 @@ must only panic explicitly
 import ./cable { Condition, Fault, Finding }
 import ./detector { Detector, Timing }
 import ./sweep { Depth, Sweep }
-import ./wire { Address, DetectorCount, End, Era, Line, Pulses, Request, Stretch }
+import ./wire { Address, Currents, DetectorCount, End, Era, Line, Pulses, Request, Stretch }
 
 pub type Correction = detector.Correction
 pub type DustPeriod = detector.DustPeriod
@@ -20,8 +20,7 @@ pub const correction_cap = detector.correction_cap
 pub const slots_per_hour = 360_000
 
 // A fire that the driver can reach is latched within this many slots, on a line with no noise or
-// trips. Each detector with a higher address that's calling at the same time adds 4, unless it's
-// stuck calling, when the fire waits for its routine poll.
+// trips. Each other detector that's calling adds up to 4, whether it has a fire or is stuck.
 pub const alarm_slots = 5
 
 pub type Contact = answering | unreachable
@@ -34,7 +33,7 @@ pub data Status {
   correction: Correction,
   // Its correction has reached the cap, and it hasn't been cleaned since.
   needs_service: Bool,
-  // It calls without a fire and can't be hushed, so fires at lower addresses wait for their polls.
+  // It calls without a fire and can't be hushed.
   is_stuck_calling: Bool = false,
 }
 
@@ -54,6 +53,9 @@ pub type Driver {
   // Each end repeats this in every request, so that hushing a detector doesn't take a slot.
   hushes: [Address?; 2] = [none, none],
   era: Era = 0,
+  // Whose call wins in each end's next turn. The last one that was heard goes to the back, so none
+  // is heard twice while another waits.
+  first_callers: [Address; 2],
 } where sweeps[0].size == size and sweeps[1].size == size and (call?.from else 0) <= size
   claim every hush in @hushes {
     if hush is some(address) { @detectors[address].is_in_alarm }
@@ -83,7 +85,7 @@ pub fn Driver.new(size: DetectorCount, dust_period: DustPeriod = slots_per_hour)
     }
   }
 
-  Driver { size, dust_period, sweeps: [Sweep(size); 2] }
+  Driver { size, dust_period, sweeps: [Sweep(size); 2], first_callers: [size; 2] }
 }
 
 // Does one slot's work. The two ends take turns, and a call that's heard in a turn gets the next
@@ -111,10 +113,10 @@ pub fn Driver.step(edit self) uses wire.Line {
     if (old @hushes)[Int(end)] is not none { @hushes[Int(end)] is not none }
   }
 
-  // A call that's heard in a turn is dealt with at once, to make way for lower addresses: the
-  // caller is asked in the next slot, or else hushed by that end's next request.
-  claim every Line.exchange(end, _) returned currents {
-    if old @call is none and wire.caller_in(currents.pulses()) is some(from) and from <= @size {
+  // A call that's heard in a turn is dealt with at once: the caller is asked in the next slot, or
+  // else hushed by that end's next request.
+  claim every Line.exchange(end, frame) returned currents {
+    if old @call is none and caller_of(frame, currents) is some(from) and from <= @size {
       @call == (Call { end, from }) or @hushes[Int(end)] == from
     }
   }
@@ -145,11 +147,11 @@ pub fn Driver.step(edit self) uses wire.Line {
   claim every end: End {
     every address in 1..=@size {
       if (old self).is_powering(end)
-          and line_shows_fire(end, address, (old self).status(address).correction) {
+          and line_shows_fire(@size, end, address, (old self).status(address).correction) {
         @status(address).is_in_alarm
           or (@is_powering(end)
             and @status(address).correction == (old self).status(address).correction
-            and @slots_until_asked(end, address) < (old self).slots_until_asked(end, address))
+            and @has_moved_up(old self, end, address))
       }
     }
   }
@@ -297,10 +299,11 @@ fn Driver.poll(edit self, end: End, address: Address, closes_switch: Bool) -> Bo
   claim @is_powering(end.other()) == (old self).is_powering(end.other())
   claim @sweeps[Int(end.other())].blames_no_more_than((old @sweeps)[Int(end.other())])
 
-  pulses = @ask(end, address, closes_switch)
+  caller = @ask(end, address, closes_switch, @first_callers[Int(end)])
 
   // Only noise can make a call from an address that isn't installed.
-  if wire.caller_in(pulses) is some(from) and from <= @size {
+  if caller is some(from) and from <= @size {
+    @first_callers[Int(end)] = if from > 1 { from - 1 } else { @size }
     if @detectors[from].is_in_alarm { @hushes[Int(end)] = from } else { @call = Call { end, from } }
   }
 
@@ -312,7 +315,7 @@ fn Driver.answer_call(edit self, call: Call) {
 
   claim @has_recorded_answers(old self)
 
-  _ = @ask(call.end, call.from, closes_switch: false)
+  _ = @ask(call.end, call.from, closes_switch: false, first_caller: call.from)
 
   // A caller is only hushed once its alarm is latched, so it calls again if its answer is lost.
   if @detectors[call.from].is_in_alarm { @hushes[Int(call.end)] = call.from }
@@ -322,8 +325,14 @@ fn Driver.has_just_answered(self, address: Address) -> Bool {
   @detectors[address].last_answer_slot == @slot
 }
 
-// Asks a detector for its reading, and records it if it comes.
-fn Driver.ask(edit self, end: End, address: Address, closes_switch: Bool) -> Pulses {
+// Asks a detector for its reading, and records it if it comes. Returns whose call was heard.
+fn Driver.ask(
+  edit self,
+  end: End,
+  address: Address,
+  closes_switch: Bool,
+  first_caller: Address,
+) -> Address? {
   require address <= @size
 
   claim @has_recorded_answers(old self)
@@ -335,16 +344,18 @@ fn Driver.ask(edit self, end: End, address: Address, closes_switch: Bool) -> Pul
     call_level: @detectors[address].call_level(),
     hush: @hushes[Int(end)],
     era: @era,
+    first_caller,
   }
 
   pulses = Line.exchange(end, request.frame()).pulses()
+  caller = request.caller_in(pulses)
   if wire.reading_in(pulses, address) is some(reading) {
     @detectors[address].record_reading(reading, @slot, @timing())
-    @detectors[address].record_caller(request, reading, wire.caller_in(pulses))
+    @detectors[address].record_caller(request, reading, caller)
     @sweeps[Int(end.other())].record_heard_from_far_side(@depth_of(end.other(), address))
   }
 
-  pulses
+  caller
 }
 
 fn Driver.check_breaker(edit self, end: End) {
@@ -417,7 +428,12 @@ spec fn Driver.has_recorded_answers(self, earlier: Driver) -> Bool {
           known = @detectors[request.to]
           before = earlier.detectors[request.to]
           known.has_recorded(before, reading, @slot, @timing())
-            and known.has_judged_call(before, request, reading, wire.caller_in(currents.pulses()))
+            and known.has_judged_call(
+              before,
+              request,
+              reading,
+              request.caller_in(currents.pulses()),
+            )
         }
     }
 }
@@ -490,22 +506,52 @@ pub spec fn stays_on(end: End) -> Bool {
   every Line.is_fed(asked) returned is_fed { asked != end or is_fed }
 }
 
-// What a line does while a detector has a fire: the end that powers it stays on and hears its call,
-// it answers that end when asked, and any reading that comes from it is a fire.
-pub spec fn line_shows_fire(end: End, address: Address, correction: Int) -> Bool {
+pub spec fn caller_of(frame: u64, currents: Currents) -> Address? {
+  if Request.from_frame(frame) is some(request) {
+    request.caller_in(currents.pulses())
+  } else {
+    none
+  }
+}
+
+// What a line does while a detector has a fire: the end that powers it stays on, and hears its call
+// or an installed detector's that comes before it. It answers that end when asked, and any reading
+// that comes from it is a fire.
+pub spec fn line_shows_fire(size: Int, end: End, address: Address, correction: Int) -> Bool {
   stays_on(end)
     and every Line.exchange(from, frame) returned currents {
-      pulses = currents.pulses()
       is_asked = Request.from_frame(frame)?.to == address
-      (from != end or wire.caller_in(pulses) == address)
-        and match wire.reading_in(pulses, address) {
-          some(reading) => reading >= 65 + correction
-          none => not (from == end and is_asked)
-        }
+      is_calling = Request.from_frame(frame)?.first_caller is some(first)
+        and caller_of(frame, currents) is some(heard)
+        and heard <= size
+        and wire.place_from(first, heard) <= wire.place_from(first, address)
+
+      (from != end or is_calling) and match wire.reading_in(currents.pulses(), address) {
+        some(reading) => reading >= 65 + correction
+        none => not (from == end and is_asked)
+      }
     }
 }
 
-// The most slots that can pass until a detector that's calling at an end is asked for its reading.
+// A caller is a slot nearer to being asked, or else one that was ahead of it has had its turn.
+spec fn Driver.has_moved_up(self, earlier: Driver, end: End, address: Address) -> Bool {
+  delay = @slots_until_asked(end, address) - earlier.slots_until_asked(end, address)
+  (delay < 0 and @place(end, address) <= earlier.place(end, address))
+    or (delay < 4
+      and any Line.exchange(from, frame) returned currents {
+        from == end
+          and caller_of(frame, currents) is some(rival)
+          and @place(end, address) < wire.place_from(rival, address) <= earlier.place(end, address)
+      })
+}
+
+// How many addresses an end would hear before this one.
+pub spec fn Driver.place(self, end: End, address: Address) -> Int {
+  if @call == (Call { end, from: address }) { return 0 }
+  wire.place_from(@first_callers[Int(end)], address)
+}
+
+// The most slots that can pass until a caller is asked for its reading, if no other is ahead of it.
 pub spec fn Driver.slots_until_asked(self, end: End, address: Address) -> Int {
   if @call == (Call { end, from: address }) { return 1 }
   (if @call is none { 0 } else { 1 }) + (if @turn == end { 2 } else { 4 })

@@ -27,7 +27,7 @@ pub port Line {
   // Turns on one end's power, if it's off. This takes a slot.
   feed(end: End)
 
-  // Sends a request's 56 bits from one end, and measures the current there. This takes a slot. A
+  // Sends a request's 64 bits from one end, and measures the current there. This takes a slot. A
   // detector answers before it closes its switch, and any breaker has tripped by the time that
   // this returns.
   exchange(end: End, frame: u64) -> Currents
@@ -47,14 +47,15 @@ pub data Request {
   hush: Address?,
   // A hush ends at the first request from another era, so it doesn't matter which ones are missed.
   era: Era = 0,
+  // Whose call wins in this slot. After it come the addresses below, and then round from the top.
+  first_caller: Address = max_detectors,
 }
 
 // Milliamps drawn in one slot: first with every detector quiet, and then in each of 32 windows.
 pub data Currents { standing: u8, windows: [u8; 32] }
 
 // A bit for each window that had a pulse, with the first window in the highest bit. There are 8 for
-// the address of a detector that's calling, 8 for the reading of the one that was asked, and 16 for
-// that reading's check.
+// a call, 8 for the reading of the detector that was asked, and 16 for that reading's check.
 pub type Pulses = u32
 
 pub const pulse_milliamps = 20
@@ -64,15 +65,16 @@ pub fn End.other(self) -> End {
 }
 
 // The bytes are, from the highest: address, two for the switch's bit and the era, call level, hush,
-// and two of check.
+// first caller, and two of check.
 pub fn Request.frame(self) -> u64 {
   claim Request.from_frame(result) == self
 
-  body = (u64(@to) << 32)
-    | (u64(Int(@closes_switch)) << 31)
-    | (u64(@era) << 16)
-    | (u64(@call_level) << 8)
-    | u64(@hush else 0)
+  body = (u64(@to) << 40)
+    | (u64(Int(@closes_switch)) << 39)
+    | (u64(@era) << 24)
+    | (u64(@call_level) << 16)
+    | (u64(@hush else 0) << 8)
+    | u64(@first_caller)
 
   (body << 16) | u64(request_check(body))
 }
@@ -82,11 +84,12 @@ pub fn Request.from_frame(frame: u64) -> Request? {
   body = frame >> 16
   if u16.wrap(frame) != request_check(body) { return none }
   Request {
-    to: try Address.of(Int(body >> 32)),
-    closes_switch: ((body >> 31) & 1) == 1,
-    era: Int((body >> 16) & 0x7fff),
-    call_level: u8.wrap(body >> 8),
-    hush: Address.of(Int(u8.wrap(body))),
+    to: try Address.of(Int(body >> 40)),
+    closes_switch: ((body >> 39) & 1) == 1,
+    era: Int((body >> 24) & 0x7fff),
+    call_level: u8.wrap(body >> 16),
+    hush: Address.of(Int(u8.wrap(body >> 8))),
+    first_caller: try Address.of(Int(u8.wrap(body))),
   }
 }
 
@@ -118,17 +121,30 @@ pub fn reading_in(pulses: Pulses, asked: Address) -> u8? {
   if (pulses & 0xff_ffff) == answer_pulses(asked, reading) { reading } else { none }
 }
 
-// A caller drops out when it sees a pulse that it didn't send, so the highest address is heard.
-pub fn call_pulses(from: Address) -> Pulses { u32(from) << 24 }
+// How many addresses come before this one, counting down from `first` and then round from the top.
+pub fn place_from(first: Address, address: Address) -> Int {
+  if address <= first { first - address } else { first + max_detectors - address }
+}
+
+// A caller drops out when it sees a pulse that it didn't send, so the highest number is heard. The
+// first caller's is 255, and each place after that is one less.
+pub fn Request.call_pulses(self, from: Address) -> Pulses {
+  u32(max_detectors - place_from(@first_caller, from)) << 24
+}
 
 // A call has no check, so it's only a reason to ask that detector for its reading.
-pub fn caller_in(pulses: Pulses) -> Address? { Address.of(Int(pulses >> 24)) }
+pub fn Request.caller_in(self, pulses: Pulses) -> Address? {
+  number = Int(pulses >> 24)
+  if number == 0 { return none }
+  place = max_detectors - number
+  if place < @first_caller { @first_caller - place } else { @first_caller + number }
+}
 
 const check_start: u16 = 0xffff
 
 fn request_check(body: u64) -> u16 {
   var check = check_start
-  for byte in reverse 0..5 { check = add_to_check(check, u8.wrap(body >> (8 * byte))) }
+  for byte in reverse 0..6 { check = add_to_check(check, u8.wrap(body >> (8 * byte))) }
   check
 }
 

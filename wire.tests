@@ -14,16 +14,17 @@ fn plain_check(bytes: [u8]) -> u16 {
 // This is the published check value of CRC-16/CCITT-FALSE.
 expect plain_check("123456789") == 0x29b1
 
-test "a request is its five bytes and their CRC" (request: Request) {
+test "a request is its six bytes and their CRC" (request: Request) {
   bytes = [
     u8(request.to),
     u8(128 * Int(request.closes_switch) + request.era / 256),
     u8(request.era % 256),
     request.call_level,
     u8(request.hush else 0),
+    u8(request.first_caller),
   ]
   frame = request.frame().be_bytes()
-  expect frame[..] == concat([[0], bytes, plain_check(bytes).be_bytes()])
+  expect frame[..] == concat([bytes, plain_check(bytes).be_bytes()])
   expect Request.from_frame(request.frame()) == request
 }
 
@@ -33,11 +34,12 @@ test "a request with a wrong bit is ignored" (request: Request) {
   }
 }
 
-test "an answer and a call share a slot" (asked: Address, reading: u8, caller: Address) {
-  pulses = answer_pulses(asked, reading) | call_pulses(caller)
+test "an answer and a call share a slot" (request: Request, reading: u8, caller: Address) {
+  asked = request.to
+  pulses = answer_pulses(asked, reading) | request.call_pulses(caller)
   expect u16.wrap(pulses) == plain_check([u8(asked), reading])
-  expect reading_in(pulses, asked) == reading and caller_in(pulses) == caller
-  expect caller_in(answer_pulses(asked, reading)) is none
+  expect reading_in(pulses, asked) == reading and request.caller_in(pulses) == caller
+  expect request.caller_in(answer_pulses(asked, reading)) is none
 }
 
 test "neither silence nor a jammed line is a reading" {

@@ -45,10 +45,12 @@ test "fires that start together are latched 4 slots apart at most, and again aft
   for address in fires { rig.ring.set_smoke(address, 200) }
   for _ in 0..2 {
     start = rig.driver.slot
-    for earlier, address in fires {
-      _ = rig.slots_until_alarm(address, start + alarm_slots + 4 * earlier - rig.driver.slot)
+    for earlier in 0..fires.size {
+      rig.run(start + alarm_slots + 4 * earlier - rig.driver.slot)
+      expect rig.alarms().size > earlier
     }
 
+    expect rig.alarms() == fires.sorted()
     rig.run(30)
     rig.driver.reset_alarms()
   }
@@ -91,17 +93,17 @@ test "a call that's only noise raises no alarm" {
   expect rig.alarms() == [] and rig.unreachable() == []
 }
 
-test "behind a detector that never stops calling, polling still finds a fire in one pass" {
+test "behind a detector that never stops calling, polling goes on and a fire is heard" {
   var rig = Rig.running(10)
   rig.ring.set_health(10, :babbling)
   rig.settle()
   expect rig.alarms() == [] and rig.unreachable() == []
   address = each(1..10)
   rig.ring.set_smoke(address, 40)
-  _ = rig.slots_until_alarm(address, 4 * 10)
+  _ = rig.slots_until_alarm(address, alarm_slots + 4)
 }
 
-test "on the largest ring, a stuck detector gets a notice, and a fire below it takes one pass" {
+test "on the largest ring, a stuck detector gets a notice, and adds 4 slots to a fire" {
   var rig = Rig(255)
   rig.run(2000)
   rig.ring.set_health(255, :babbling)
@@ -109,7 +111,7 @@ test "on the largest ring, a stuck detector gets a notice, and a fire below it t
   expect rig.stuck() == [255]
   for address in [100, 1, 254, 128] {
     rig.ring.set_smoke(address, 40)
-    _ = rig.slots_until_alarm(address, 4 * 255)
+    _ = rig.slots_until_alarm(address, alarm_slots + 4)
   }
 
   rig.ring.set_smoke(255, 40)
@@ -139,7 +141,7 @@ test "two false calls in a row are put down to noise, and three aren't" {
   for count in [2, 2, 3] {
     for _ in 0..count {
       expect rig.stuck() == []
-      rig.ring.disturb(Noise { pulses: wire.call_pulses(1) })
+      rig.ring.disturb(Noise { pulses: rig.call_pulses(1) })
       rig.run(1)
     }
 
@@ -168,7 +170,7 @@ test "noise just after a reset doesn't leave a detector hushed" {
   rig.run(each(0..4))
 
   // This loses the request that lifts the hushes, and looks like a call from across the break.
-  rig.ring.disturb(Noise { request: 1, pulses: wire.call_pulses(30) })
+  rig.ring.disturb(Noise { request: 1, pulses: rig.call_pulses(30) })
   rig.run(10)
   rig.ring.set_smoke(10, 40)
   _ = rig.slots_until_alarm(10, alarm_slots)

@@ -98,7 +98,7 @@ pub fn Trial.apply(edit self, event: Event) {
     :spoil_request(bit) => @rig.ring.disturb(Noise { request: u64(1) << (bit + 16) })
     :spoil_pulses(bit) => @rig.ring.disturb(Noise { pulses: u32(1) << bit })
     :fake_call(address) => {
-      @rig.ring.disturb(Noise { request: 1, pulses: wire.call_pulses(@room_at(address)) })
+      @rig.ring.disturb(Noise { request: 1, pulses: @rig.call_pulses(@room_at(address)) })
     }
     :wait(passes) => @run(passes * 2 * @size)
     :retest => @rig.driver.retest_shorts()

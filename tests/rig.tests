@@ -2,7 +2,7 @@
 
 import ../simulator { Ring }
 import ../smoke_loop { Driver, DustPeriod }
-import ../wire { DetectorCount, Line }
+import ../wire { Address, DetectorCount, Line, Pulses, Request }
 
 pub data Rig { driver: Driver, ring: Ring }
 
@@ -25,6 +25,18 @@ pub fn Rig.run(edit self, slots: Size) {
 
 // Runs for long enough that the driver has caught up with any change.
 pub fn Rig.settle(edit self) { @run(2 * @driver.silence_limit()) }
+
+// The pulses that would pass for a detector's call in the next slot. A copy is run to find the
+// order.
+pub fn Rig.call_pulses(self, from: Address) -> Pulses {
+  var ahead = copy self
+  with Line = edit ahead.ring {
+    ahead.driver.step()
+    call = Line.exchange.calls.last() else return 0
+    request = Request.from_frame(call.args.frame) else panic("the driver sent a damaged frame")
+    request.call_pulses(from)
+  }
+}
 
 pub fn Rig.unreachable(self) -> List<Int> {
   @driver.statuses().filter(status => status.contact == :unreachable).map(status => status.address)
