@@ -136,6 +136,22 @@ test "a stuck detector's notice comes with or without a fire, and lasts until it
   expect rig.stuck() == []
 }
 
+test "in alarm or not, every stuck detector is named, and no mended one is" {
+  var rig = Rig.running(6)
+  smoke: u8 = each(0, 90)
+  for address in 1..=6 {
+    rig.ring.set_health(address, :babbling)
+    rig.ring.set_smoke(address, smoke)
+  }
+
+  rig.settle()
+  expect rig.stuck() == [1, 2, 3, 4, 5, 6]
+  rig.run(each(0..24))
+  for address in [1, 3, 5] { rig.ring.set_health(address, :working) }
+  rig.settle()
+  expect rig.stuck() == [2, 4, 6]
+}
+
 test "two false calls in a row are put down to noise, and three aren't" {
   var rig = Rig.running(1)
   for count in [2, 2, 3] {

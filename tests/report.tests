@@ -31,6 +31,25 @@ test "a detector that's stuck calling is named" {
     """
 }
 
+test "both of two stuck detectors are named, until one goes silent" {
+  var rig = Rig(6)
+  rig.run(500)
+  rig.ring.set_health(3, :babbling)
+  rig.ring.set_health(5, :babbling)
+  rig.run(500)
+  expect rig.stuck() == [3, 5]
+  expect rig.report().lines().has("Stuck calling, needs replacing: 103, 105")
+
+  rig.ring.set_health(5, :mute)
+  rig.run(500)
+  expect rig.report() == """
+    Cable: sound
+    Unreachable: 105
+    Stuck calling, needs replacing: 103
+    Answering: 101, 102, 103, 104, 106
+    """
+}
+
 test "everything at once, with the fire first" {
   var rig = Rig(4, 10)
   rig.ring.set_dust(3, 22)

@@ -1,5 +1,6 @@
 // A driver wired to a simulated ring, for the other tests.
 
+import ../report
 import ../simulator { Ring }
 import ../smoke_loop { Driver, DustPeriod }
 import ../wire { Address, DetectorCount, Line, Pulses, Request }
@@ -52,4 +53,9 @@ pub fn Rig.stuck(self) -> List<Int> {
 
 pub fn Rig.alarms(self) -> List<Int> {
   @driver.statuses().filter(status => status.is_in_alarm).map(status => status.address)
+}
+
+// Detector 1 is room 101, and so on.
+pub fn Rig.report(self) -> Text {
+  report.for_crew(@driver, List.filled_by(@driver.size, index => "{101 + index}"))
 }
