@@ -202,7 +202,7 @@ pub fn Driver.status(self, address: Address) -> Status {
   claim result.correction == record.correction and result.correction <= 20
   claim if result.correction == 20 { result.needs_service }
   claim result.needs_service == record.needs_service
-  claim result.is_stuck_calling == (record.false_calls == 3)
+  claim result.is_stuck_calling == (record.false_calls == 3 and result.contact == :answering)
 
   known = @detectors[address]
   Status {

@@ -1,8 +1,8 @@
 // Runs generated mishaps, and compares the driver with what's true of the ring.
 
 import ../cable { Fault }
-import ../simulator { Cable }
-import ../wire { DetectorCount }
+import ../simulator { Cable, Health }
+import ../wire { DetectorCount, Stretch }
 import ./history { History, Pause, ShortPeriod, SmallSize, Trial }
 import ./rig { Rig }
 
@@ -25,16 +25,11 @@ fn Trial.expect_to_catch_up(edit self) {
   for room in 1..=@size {
     status = @rig.driver.status(room)
     expect (status.contact == :answering) == @can_answer(room)
+    expect status.is_stuck_calling == (@rooms[room].health == :babbling and @can_answer(room))
     if @can_answer(room) and @rooms[room].haze() >= 40 + status.correction {
       expect status.is_in_alarm
     }
   }
-
-  // The highest detector that's stuck drowns out the rest, until it's replaced.
-  highest_stuck = List
-    .filled_by(@size, index => index + 1)
-    .last_where(room => @rooms[room].health == :babbling and @can_answer(room))
-  expect @rig.stuck().last_where(room => @can_answer(room)) == highest_stuck
 
   condition = @rig.driver.cable_condition()
   expect condition is not :checking(_)
@@ -82,6 +77,30 @@ test "it tells the truth on a ring of any size" (
   var trial = Trial(size, dust_period)
   trial.apply(:wait(1))
   trial.expect_the_truth_after(history)
+}
+
+// Each detector's health, and whether it has a fire. This is repeated all round the ring, since the
+// polls and the calls are likeliest to fall into step when the stuck ones are evenly spaced.
+type Pattern = List<(Health, Bool)> where 1 <= it.size <= 6
+
+test "whichever detectors stick, burn or are mended, just the stuck ones are named" (
+  size: DetectorCount,
+  break_at: Stretch?,
+  rounds: [(Pattern, Pause); 3],
+) {
+  set_time_limit(120s)
+  var trial = Trial(size)
+  if break_at is some(stretch) { trial.apply(:cable(stretch, :broken)) }
+  for (pattern, pause) in rounds {
+    trial.run(pause)
+    for room in 1..=size {
+      (health, has_fire) = pattern[room % pattern.size]
+      trial.apply(:health(room, health))
+      trial.apply(:smoke(room, if has_fire { 200 } else { 0 }))
+    }
+
+    trial.expect_to_catch_up()
+  }
 }
 
 test "no retest is needed unless a short has gone away" (
