@@ -47,6 +47,8 @@ SPEC.md is a short brief, so these were decided here. The owner may want other a
 - A correction falls by one with each lower reading in a row, from the second on. The poll between
   gives the detector its new level first, so that it calls for any fire.
 - A service notice clears by itself once cleaning has brought the correction down to half its cap.
-- A detector is stuck calling once three of its answers in a row come with its own call, though it
-  had no reason to call or had been hushed. The notice clears when it answers without calling. A
-  higher one that's stuck hides both of those, until it's replaced.
+- A detector is stuck calling once three of its answers come with its own call, though it had no
+  reason to call or had been hushed, and it isn't found quiet in between. The notice clears when it's
+  found quiet, which takes one poll, or two if other stuck detectors drown it out.
+- A stuck detector isn't named while it's unreachable. When it answers again, it's named until it's
+  found quiet.

@@ -81,10 +81,10 @@ These hold whatever the line does, unless they say otherwise.
   once the detector has answered a request to call at the lower one.
 - It never hushes a detector whose alarm isn't latched. Every request carries the count of resets,
   which moves on at each reset that follows a hush. That this ends the hush is only tested.
-- An installed detector whose call is heard during a routine poll is asked in the next slot, or
-  hushed by that end's next request.
-- A detector is listed as stuck calling after three answers in a row with a false call, and until it
-  answers and is plainly not calling.
+- An installed detector whose call is heard during a routine poll is asked in the next slot.
+- A detector is listed as stuck calling after three answers with a false call, and never while it's
+  unreachable. The count only starts again when it answers and is plainly not calling, or when it's
+  listened for twice and not heard.
 
 **Dust**
 - A correction never exceeds 20. A service notice starts at 20, and lasts until it's down to 10.
@@ -131,7 +131,8 @@ retests, on simulated rings of 1 to 255 detectors.
   delay after a trip or noise has only fixed tests.
 - That each end stops at its nearest fault, both halves get power, and every detector that can answer
   is polled.
-- That each correction ends up matching its dust, and that the highest stuck detector is noticed.
+- That each correction ends up matching its dust, that every stuck detector that's answering is
+  noticed, and that one that's mended loses its notice.
 - That the report's text names the right rooms under each heading, and on each side of each fault.
 - The simulator itself.
 

@@ -42,8 +42,10 @@ pub type Detector {
   pub readonly high_since: Size? = none,
   // Its last reading was lower than the correction accounts for, so the next may bring that down.
   pub readonly is_falling: Bool = false,
-  // How many answers in a row came with a call that the request had ruled out.
+  // How many answers came with a call that the request had ruled out, since it was last quiet.
   pub readonly false_calls: FalseCalls = 0,
+  // It wasn't heard when it was last listened for, and hasn't made a false call since.
+  pub readonly was_missed: Bool = false,
 }
   claim if @is_in_alarm { @high_since is none }
   claim if @correction == correction_cap { @needs_service }
@@ -79,7 +81,7 @@ pub fn Detector.record_reading(edit self, reading: u8, slot: Size, timing: Timin
 
 // Takes note of who was calling as this detector answered a request.
 pub fn Detector.record_caller(edit self, request: Request, reading: u8, caller: Address?) {
-  claim self == Detector { ..old self, false_calls: @false_calls }
+  claim self == Detector { ..old self, false_calls: @false_calls, was_missed: @was_missed }
   claim @has_judged_call(old self, request, reading, caller)
 
   may_call = reading >= request.call_level and request.hush != request.to
@@ -89,10 +91,20 @@ pub fn Detector.record_caller(edit self, request: Request, reading: u8, caller: 
 
   if caller == request.to and not may_call {
     if not @is_stuck_calling() { @false_calls += 1 }
-  } else if not may_be_calling or not @is_stuck_calling() {
-    // An earlier caller would have drowned this one out, so that doesn't end a notice.
+    @was_missed = false
+  } else if not may_be_calling {
+    // An earlier caller would have drowned this one out, so that counts neither way.
     @false_calls = 0
   }
+}
+
+// Takes note of a slot in which another detector answered, but this one's call would have won. It
+// may just have been cut off from that end, so it's only taken to be quiet if it's missed twice.
+pub fn Detector.record_listening(edit self, is_heard: Bool) {
+  claim @has_been_listened_for(old self, is_heard)
+
+  if @was_missed and not is_heard { @false_calls = 0 }
+  @was_missed = not is_heard
 }
 
 pub fn Detector.is_stuck_calling(self) -> Bool { @false_calls == false_calls_when_stuck }
@@ -163,7 +175,7 @@ pub spec fn Detector.has_followed_dust(
   }
 }
 
-// A detector is stuck after three false calls in a row, and until it's plainly not calling.
+// A detector is stuck after three false calls, and until it's plainly not calling.
 pub spec fn Detector.has_judged_call(
   self,
   before: Detector,
@@ -172,12 +184,18 @@ pub spec fn Detector.has_judged_call(
   caller: Address?,
 ) -> Bool {
   if caller == request.to and (reading < request.call_level or request.hush == request.to) {
-    @false_calls == min(before.false_calls + 1, 3)
+    @false_calls == min(before.false_calls + 1, 3) and not @was_missed
   } else {
     is_covered =
       caller is some(heard) and request.call_pulses(heard) >= request.call_pulses(request.to)
-    @false_calls == if before.false_calls == 3 and is_covered { 3 } else { 0 }
+    @was_missed == before.was_missed
+      and @false_calls == if is_covered { before.false_calls } else { 0 }
   }
+}
+
+pub spec fn Detector.has_been_listened_for(self, before: Detector, is_heard: Bool) -> Bool {
+  false_calls = if before.was_missed and not is_heard { 0 } else { before.false_calls }
+  self == Detector { ..before, false_calls, was_missed: not is_heard }
 }
 
 pub spec fn Detector.is_reset_of(self, before: Detector) -> Bool {

@@ -26,7 +26,7 @@ pub fn for_crew(driver: Driver, rooms: [Text]) -> Text {
   }
 
   add_rooms(edit lines, "Unreachable", roll.unreachable, rooms)
-  add_rooms(edit lines, "Stuck calling, which delays other alarms", roll.stuck, rooms)
+  add_rooms(edit lines, "Stuck calling, needs replacing", roll.stuck, rooms)
   add_rooms(edit lines, "Needs cleaning", roll.dirty, rooms)
   add_rooms(edit lines, "Answering", roll.answering, rooms)
   lines.join("\n")

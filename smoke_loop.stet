@@ -33,12 +33,13 @@ pub data Status {
   correction: Correction,
   // Its correction has reached the cap, and it hasn't been cleaned since.
   needs_service: Bool,
-  // It calls without a fire and can't be hushed.
+  // It's answering, but calls without a fire and can't be hushed.
   is_stuck_calling: Bool = false,
 }
 
-// A detector that has called for attention, and the end that heard it.
-type Call { end: End, from: Address }
+// A detector that has called for attention, and the end that heard it. If another one answered that
+// poll, any call of its own was drowned out.
+type Call { end: End, from: Address, drowned: Address? }
 
 pub type Driver {
   pub readonly size: DetectorCount,
@@ -113,11 +114,10 @@ pub fn Driver.step(edit self) uses wire.Line {
     if (old @hushes)[Int(end)] is not none { @hushes[Int(end)] is not none }
   }
 
-  // A call that's heard in a turn is dealt with at once: the caller is asked in the next slot, or
-  // else hushed by that end's next request.
+  // A caller that's heard in a turn is asked in the next slot.
   claim every Line.exchange(end, frame) returned currents {
     if old @call is none and caller_of(frame, currents) is some(from) and from <= @size {
-      @call == (Call { end, from }) or @hushes[Int(end)] == from
+      @will_ask(end, from)
     }
   }
 
@@ -205,13 +205,14 @@ pub fn Driver.status(self, address: Address) -> Status {
   claim result.is_stuck_calling == (record.false_calls == 3 and result.contact == :answering)
 
   known = @detectors[address]
+  is_answering = known.is_answering(@slot, @timing())
   Status {
     address,
-    contact: if known.is_answering(@slot, @timing()) { :answering } else { :unreachable },
+    contact: if is_answering { :answering } else { :unreachable },
     is_in_alarm: known.is_in_alarm,
     correction: known.correction,
     needs_service: known.needs_service,
-    is_stuck_calling: known.is_stuck_calling(),
+    is_stuck_calling: is_answering and known.is_stuck_calling(),
   }
 }
 
@@ -300,22 +301,42 @@ fn Driver.poll(edit self, end: End, address: Address, closes_switch: Bool) -> Bo
   claim @sweeps[Int(end.other())].blames_no_more_than((old @sweeps)[Int(end.other())])
 
   caller = @ask(end, address, closes_switch, @first_callers[Int(end)])
+  has_answered = @has_just_answered(address)
 
   // Only noise can make a call from an address that isn't installed.
   if caller is some(from) and from <= @size {
     @first_callers[Int(end)] = if from > 1 { from - 1 } else { @size }
-    if @detectors[from].is_in_alarm { @hushes[Int(end)] = from } else { @call = Call { end, from } }
+    @call = Call {
+      end,
+      from,
+      drowned: if has_answered and address != from { address } else { none },
+    }
+
+    // One that's latched already is still asked, to see whether it obeys its hush.
+    if @detectors[from].is_in_alarm { @hushes[Int(end)] = from }
   }
 
-  @has_just_answered(address)
+  has_answered
 }
 
 fn Driver.answer_call(edit self, call: Call) {
   require call.from <= @size
+  proved require not @has_just_answered(call.from)
 
   claim @has_recorded_answers(old self)
 
-  _ = @ask(call.end, call.from, closes_switch: false, first_caller: call.from)
+  // A stuck caller can drown out every poll of a detector that has been mended. There's no need to
+  // hear the stuck one again, so its slot listens for the other.
+  first_caller = if @detectors[call.from].is_stuck_calling() {
+    call.drowned else call.from
+  } else {
+    call.from
+  }
+
+  caller = @ask(call.end, call.from, closes_switch: false, first_caller: first_caller)
+  if first_caller != call.from and @has_just_answered(call.from) {
+    @detectors[first_caller].record_listening(is_heard: caller == first_caller)
+  }
 
   // A caller is only hushed once its alarm is latched, so it calls again if its answer is lost.
   if @detectors[call.from].is_in_alarm { @hushes[Int(call.end)] = call.from }
@@ -337,6 +358,16 @@ fn Driver.ask(
 
   claim @has_recorded_answers(old self)
   claim @forgets_only_when_crossed(old self, :a) and @forgets_only_when_crossed(old self, :b)
+  claim every other: Address {
+    other == address or @detectors[other] == (old @detectors)[other]
+  }
+
+  claim every Line.exchange(_, frame) returned currents {
+    Request.from_frame(frame) is some(request)
+      and request.to == address
+      and request.first_caller == first_caller
+      and result == caller_of(frame, currents)
+  }
 
   request = Request {
     to: address,
@@ -406,8 +437,8 @@ spec fn Driver.finding(self, end: End) -> Finding {
   }
 }
 
-// What's known of a detector only changes when it's asked, and a checked answer comes from it. No
-// such answer is dropped.
+// What's known of a detector only changes when it's asked and a checked answer comes from it, or
+// when it's listened for during another's. No answer is dropped.
 spec fn Driver.has_recorded_answers(self, earlier: Driver) -> Bool {
   (every address in 1..=@size {
     @detectors[address] == earlier.detectors[address]
@@ -419,6 +450,15 @@ spec fn Driver.has_recorded_answers(self, earlier: Driver) -> Bool {
             reading,
             @slot,
             @timing(),
+          )
+      }
+      or any Line.exchange(_, frame) returned currents {
+        Request.from_frame(frame) is some(request)
+          and request.first_caller == address
+          and wire.reading_in(currents.pulses(), request.to) is not none
+          and @detectors[address].has_been_listened_for(
+            earlier.detectors[address],
+            caller_of(frame, currents) == address,
           )
       }
   })
@@ -545,14 +585,18 @@ spec fn Driver.has_moved_up(self, earlier: Driver, end: End, address: Address) -
       })
 }
 
+spec fn Driver.will_ask(self, end: End, address: Address) -> Bool {
+  @call is some(call) and call.end == end and call.from == address
+}
+
 // How many addresses an end would hear before this one.
 pub spec fn Driver.place(self, end: End, address: Address) -> Int {
-  if @call == (Call { end, from: address }) { return 0 }
+  if @will_ask(end, address) { return 0 }
   wire.place_from(@first_callers[Int(end)], address)
 }
 
 // The most slots that can pass until a caller is asked for its reading, if no other is ahead of it.
 pub spec fn Driver.slots_until_asked(self, end: End, address: Address) -> Int {
-  if @call == (Call { end, from: address }) { return 1 }
+  if @will_ask(end, address) { return 1 }
   (if @call is none { 0 } else { 1 }) + (if @turn == end { 2 } else { 4 })
 }

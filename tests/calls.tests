@@ -152,6 +152,17 @@ test "in alarm or not, every stuck detector is named, and no mended one is" {
   expect rig.stuck() == [2, 4, 6]
 }
 
+test "a break between two stuck detectors, at any moment, takes neither's notice away" {
+  var rig = Rig(6)
+  for address in [2, 5] { rig.ring.set_health(address, :babbling) }
+  rig.run(200 + each(0..24))
+  rig.ring.set_cable(3, :broken)
+  for _ in 0..100 {
+    rig.run(1)
+    expect rig.stuck() == [2, 5]
+  }
+}
+
 test "two false calls in a row are put down to noise, and three aren't" {
   var rig = Rig.running(1)
   for count in [2, 2, 3] {

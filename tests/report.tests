@@ -26,7 +26,7 @@ test "a detector that's stuck calling is named" {
   rig.settle()
   expect report.for_crew(rig.driver, rooms) == """
     Cable: sound
-    Stuck calling, which delays other alarms: Laundry
+    Stuck calling, needs replacing: Laundry
     Answering: 101, 102, Laundry, 104
     """
 }
@@ -85,7 +85,7 @@ fn expect_a_full_report(rig: Rig) {
   statuses = rig.driver.statuses()
   expect rooms_under("FIRE", text) == rig.alarms()
   expect text.starts_with("FIRE") == rig.driver.has_alarm()
-  expect rooms_under("Stuck calling, which delays other alarms", text) == rig.stuck()
+  expect rooms_under("Stuck calling, needs replacing", text) == rig.stuck()
   expect rooms_under("Needs cleaning", text)
     == statuses.filter(status => status.needs_service).map(status => status.address)
 
