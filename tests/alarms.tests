@@ -51,3 +51,15 @@ test "noise that adds to a reading isn't a fire" {
 
   expect rig.alarms() == []
 }
+
+test "a burst of noise isn't a fire at a mute detector" {
+  var rig = Rig(255)
+  rig.ring.set_health(255, :mute)
+  rig.run(5000)
+  for _ in 0..2000 {
+    rig.ring.disturb(Noise { pulses: 0x00ff_0000 })
+    rig.run(1)
+  }
+
+  expect rig.alarms() == []
+}

@@ -78,3 +78,14 @@ test "the ring is powered again after a passing short" {
   rig.settle()
   expect rig.ring.trips == 2 and rig.unreachable() == []
 }
+
+test "a burst of noise doesn't get a mute detector listed as answering" {
+  var rig = Rig(20)
+  rig.ring.set_health(14, :mute)
+  rig.run(500)
+  for _ in 0..200 {
+    rig.ring.disturb(Noise { pulses: 0x0000_3e00 })
+    rig.run(1)
+    expect rig.driver.status(14).contact == :unreachable
+  }
+}
