@@ -151,6 +151,14 @@ pub proof fn the_earlier_of_two_calls_is_heard(request: Request, earlier: Addres
 
 pub proof fn silence_is_no_answer(asked: Address) { claim wire.reading_in(0, asked) is none }
 
+// On a silent line, one unbroken run of pulses is no answer, wherever it starts and ends.
+pub proof fn a_burst_is_no_answer(asked: Address, start: Size, end: Size) {
+  require start < end <= 32
+
+  spec burst = u32((u64(1) << (32 - start)) - (u64(1) << (32 - end)))
+  claim wire.reading_in(burst, asked) is none
+}
+
 // Noise in up to three windows can lose an answer, but can't change it.
 pub proof fn light_noise_changes_no_reading(asked: Address, reading: u8, noise: u32) {
   require noise.count_ones() <= 3
