@@ -2,10 +2,6 @@
 
 ## Open questions
 SPEC.md is a short brief, so these were decided here. The owner may want other answers.
-- Should an alarm need a second reading? One is enough today, which keeps it to 5 slots. But a line
-  that's all noise passes the check by chance, and raised a false alarm about every 20 minutes when
-  it was tried. At addresses 14 and 255, one burst on a silent line can pass too, and at 255 it's a
-  fire.
 - Should the crew be told of trips that can't be placed? A short that's gone whenever its stretch is
   tried is never found. While it keeps tripping, the report only says "still being checked", and
   fires wait for the power to come back. Afterwards it says "sound".
@@ -34,6 +30,7 @@ SPEC.md is a short brief, so these were decided here. The owner may want other a
    doesn't stay listed as answering.
 6. One short or break costs no detector, and the crew is sent to the right stretch of cable.
 7. There's no alarm without a reading of smoke from that room's detector.
+8. One burst of noise on a silent line is never an answer or a fire.
 
 ## Other rules
 - A stretch is blamed for a short only when powering it has tripped that end alone, twice running.

@@ -116,6 +116,8 @@ These hold whatever the line does, unless they say otherwise.
 
 **The wire and the driver**
 - A pulse is a window that's 10 mA or more above the standing current.
+- On a silent line, one unbroken run of pulses is never an answer from any address, whatever its
+  length and place. Every real answer is still read.
 - Noise in up to three windows can't change an answer's reading, or turn silence into a fire. Three
   can turn silence into an answer with no fire, which lists a lost detector as answering for a while.
   Heavier noise can pass the 16-bit check by chance, and raise a false alarm.

@@ -112,7 +112,7 @@ spec fn has_pulse(pulses: Pulses, window: Int) -> Bool { ((pulses >> (31 - windo
 
 // The check covers the address too, so an answer can't be taken for another detector's.
 pub fn answer_pulses(from: Address, reading: u8) -> Pulses {
-  (u32(reading) << 16) | u32(add_to_check(add_to_check(check_start, u8(from)), reading))
+  (u32(reading) << 16) | u32(add_to_check(add_to_check(answer_check_start, u8(from)), reading))
 }
 
 // Returns the reading of the detector that was asked, or none if it was silent or garbled.
@@ -140,10 +140,14 @@ pub fn Request.caller_in(self, pulses: Pulses) -> Address? {
   if place < @first_caller { @first_caller - place } else { @first_caller + number }
 }
 
-const check_start: u16 = 0xffff
+const request_check_start: u16 = 0xffff
+
+// With most values here, 0xffff among them, some detector's answer is one unbroken run of pulses,
+// or a fire in three windows. The laws in proved.stet show that this one allows neither.
+const answer_check_start: u16 = 0x13af
 
 fn request_check(body: u64) -> u16 {
-  var check = check_start
+  var check = request_check_start
   for byte in reverse 0..6 { check = add_to_check(check, u8.wrap(body >> (8 * byte))) }
   check
 }

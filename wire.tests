@@ -1,6 +1,6 @@
 // The same CRC, a bit at a time.
-fn plain_check(bytes: [u8]) -> u16 {
-  var check: u16 = 0xffff
+fn plain_check(bytes: [u8], start: u16 = 0xffff) -> u16 {
+  var check = start
   for byte in bytes {
     check ^= u16(byte) << 8
     for _ in 0..8 {
@@ -37,7 +37,7 @@ test "a request with a wrong bit is ignored" (request: Request) {
 test "an answer and a call share a slot" (request: Request, reading: u8, caller: Address) {
   asked = request.to
   pulses = answer_pulses(asked, reading) | request.call_pulses(caller)
-  expect u16.wrap(pulses) == plain_check([u8(asked), reading])
+  expect u16.wrap(pulses) == plain_check([u8(asked), reading], start: 0x13af)
   expect reading_in(pulses, asked) == reading and request.caller_in(pulses) == caller
   expect request.caller_in(answer_pulses(asked, reading)) is none
 }
