@@ -68,6 +68,43 @@ test "everything at once, with the fire first" {
     """
 }
 
+const unlocated = "Cable: tripped by a short that isn't located"
+
+fn Rig.cable_lines(self) -> Text {
+  @report().lines().filter(line => line.starts_with("Cable")).join("\n")
+}
+
+test "a short that keeps coming and going is reported until a retest" {
+  var rig = Rig(20)
+  rig.run(500)
+  for _ in 0..50 {
+    rig.ring.set_cable(7, :shorted)
+    rig.ring.set_cable(7, :sound)
+    rig.run(100)
+  }
+
+  rig.run(1000)
+  expect rig.cable_lines() == unlocated
+  rig.driver.reset_alarms()
+  rig.run(each(0, 1000))
+  expect rig.cable_lines() == unlocated
+  rig.driver.retest_shorts()
+  rig.run(1000)
+  expect rig.cable_lines() == "Cable: sound"
+}
+
+test "a short that's located gets one line, and a retest after its repair leaves none" {
+  var rig = Rig(20)
+  rig.run(500)
+  rig.ring.set_cable(7, :shorted)
+  rig.run(1000)
+  expect rig.cable_lines() == "Cable: shorted between 107 and 108"
+  rig.ring.set_cable(7, :sound)
+  rig.driver.retest_shorts()
+  rig.run(1000)
+  expect rig.cable_lines() == "Cable: sound"
+}
+
 // Reads a report back as the crew would, where each room is named by its detector's address.
 fn rooms_under(heading: Str, text: Str) -> List<Int> {
   var found = List<Int>()
