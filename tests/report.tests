@@ -1,4 +1,5 @@
 import ../report
+import ../wire { Line, Stretch }
 import ./history { Dust, History, ShortPeriod, SmallSize, Trial }
 import ./rig { Rig }
 
@@ -184,4 +185,38 @@ test "on the largest ring, no list is cut short" {
   rig.settle()
   expect rig.unreachable().size == 255
   expect_a_full_report(rig)
+}
+
+// Runs one slot, and returns whether the line told the driver that a breaker was off.
+fn Rig.step_sees_trip(edit self) -> Bool {
+  with Line = edit @ring {
+    earlier = Line.is_fed.calls.size
+    @driver.step()
+    Line.is_fed.calls[earlier..].any(call => call.result == false)
+  }
+}
+
+test "the report tells of a short from the slot that sees a trip until the next retest" (
+  size: SmallSize,
+  history: History,
+  flickers: [Stretch?; 24],
+) {
+  set_time_limit(120s)
+  var trial = Trial(size), has_seen_trip = false
+  for index, (event, pause) in history {
+    // A wait would run its slots unwatched.
+    if event is not :wait(_) { trial.apply(event) }
+    if event is :retest { has_seen_trip = false }
+    if flickers[index] is some(stretch) {
+      trial.apply(:cable(stretch, :shorted))
+      trial.apply(:cable(stretch, :sound))
+    }
+
+    for _ in 0..pause {
+      if trial.rig.step_sees_trip() { has_seen_trip = true }
+      lines = trial.rig.cable_lines()
+      expect lines.ends_with(unlocated) == (has_seen_trip and not lines.contains("shorted between"))
+      if has_seen_trip { expect not lines.contains("sound") }
+    }
+  }
 }
