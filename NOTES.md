@@ -2,9 +2,6 @@
 
 ## Open questions
 SPEC.md is a short brief, so these were decided here. The owner may want other answers.
-- Should the crew be told of trips that can't be placed? A short that's gone whenever its stretch is
-  tried is never found. While it keeps tripping, the report only says "still being checked", and
-  fires wait for the power to come back. Afterwards it says "sound".
 - Should the crew be able to say that a detector has been cleaned? Today its correction falls by one
   a poll, which takes a minute or two on 255 detectors. A fire that starts then needs up to 60 of
   smoke, and not 40.
@@ -31,11 +28,14 @@ SPEC.md is a short brief, so these were decided here. The owner may want other a
 6. One short or break costs no detector, and the crew is sent to the right stretch of cable.
 7. There's no alarm without a reading of smoke from that room's detector.
 8. One burst of noise on a silent line is never an answer or a fire.
+9. The cable is never called sound if the driver has seen a trip since the last retest.
 
 ## Other rules
 - A stretch is blamed for a short only when powering it has tripped that end alone, twice running.
   An end that's found off before its move just starts again.
-- A short is forgotten without a retest if the other end hears a detector across it.
+- A short is forgotten without a retest if the other end hears a detector across it. Its trips are
+  still remembered, so it's then reported as a short that isn't located.
+- The line for a short that isn't located comes after any other cable lines.
 - A break is reported once two passes in a row stop there, and is taken back by itself when mended.
   One that comes and goes can be put on the wrong stretch until two later passes agree.
 - One checked reading is enough for an alarm. A reset clears them all, even of unreachable detectors.

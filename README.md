@@ -42,9 +42,10 @@ Answering: 101, 102, 103, 104
 | `step()` | Does one slot's work. Call it from a timer, since slots are the driver's only clock. |
 | `statuses()`, `status(address)` | Answering or unreachable, the alarm, the dust correction, the service notice, and whether it's stuck calling. |
 | `has_alarm()` | Whether any alarm is latched. |
-| `cable_condition()` | Sound, faulty or still being checked, with the first fault from each end, and any short that's cut out. |
+| `cable_condition()` | Sound, faulty or still being checked, with the first fault from each end, and any short that's cut out. It's `:tripped` in place of sound while a trip is remembered. |
+| `has_unlocated_short()` | Whether a breaker has tripped since the last retest, with no stretch reported as shorted. |
 | `reset_alarms()` | Clears every alarm. A detector that still has smoke raises its own again. |
-| `retest_shorts()` | Tries shorted stretches again after a repair. A mended break needs no call. |
+| `retest_shorts()` | Tries shorted stretches again after a repair, and forgets past trips. A mended break needs no call. |
 
 To drive other hardware, provide the `Line` port in wire.stet, which also describes the frames.
 demo/main.stet plays a bad day on a hotel floor. Build it with `stet build demo/main.stet -o tmp/demo`.
@@ -54,7 +55,8 @@ with the simulator.
 ## How it works
 - **Shorts.** A short trips the breakers, and every switch that loses power falls open. Each end
   then closes the switches one by one. The switch that trips it twice running stays open, and both
-  halves are fed.
+  halves are fed. Every trip is remembered until a retest. If no stretch is blamed, the report says
+  `Cable: tripped by a short that isn't located`.
 - **Polling.** The ends take turns, and each goes round the whole ring. A break is where both stop.
 - **Alarms.** A detector that sees a fire calls during any poll, and is asked in the slot after it's
   heard. Each request says whose call wins, and the last one that was heard goes to the back. So the
@@ -106,6 +108,8 @@ These hold whatever the line does, unless they say otherwise.
   That the ends do stop there is only tested.
 - The cable is only called sound if the two ends' reaches overlap. A reach is only updated after two
   passes, so a new break isn't reported until then.
+- Once the line has shown the driver a trip, the cable isn't called sound until a retest. The
+  report's line for that, and `has_unlocated_short()`, are only tested.
 
 **Lists**
 - Every installed detector is listed once. It's listed as answering exactly when its last checked

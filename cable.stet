@@ -14,12 +14,13 @@ pub data Fault { stretch: Stretch, kind: FaultKind }
 // Faults are in cable order. They are the first from each end, and any short that's cut out.
 pub type Condition =
   | sound
+  | tripped  // No fault has been found, but a breaker has tripped since the last retest.
   | faulty(List<Fault>)
   | checking(List<Fault>)  // An end is still looking, so there may be more.
 
 pub fn Condition.faults(self) -> List<Fault> {
   match self {
-    :sound => []
+    :sound | :tripped => []
     :faulty(faults) | :checking(faults) => faults
   }
 }
@@ -38,7 +39,7 @@ internal fn diagnose(from_a: Finding, from_b: Finding) -> Condition {
 
   claim (result is :checking(_)) == (from_a is :searching or from_b is :searching)
   claim if result is :faulty(found) { not found.is_empty() }
-  claim is_in_cable_order(result.faults())
+  claim is_in_cable_order(result.faults()) and result is not :tripped
 
   // The cable is only sound if any end that stops early has been passed by the other.
   claim if result is :sound {

@@ -22,8 +22,10 @@ pub fn for_crew(driver: Driver, rooms: [Text]) -> Text {
   match condition {
     :sound => lines.push("Cable: sound")
     :checking(_) => lines.push("Cable: still being checked")
-    :faulty(_) => {}
+    :faulty(_) | :tripped => {}
   }
+
+  if driver.has_unlocated_short() { lines.push("Cable: tripped by a short that isn't located") }
 
   add_rooms(edit lines, "Unreachable", roll.unreachable, rooms)
   add_rooms(edit lines, "Stuck calling, needs replacing", roll.stuck, rooms)

@@ -49,6 +49,8 @@ pub type Driver {
   // These are indexed by address, so the first is unused.
   detectors: [Detector; wire.max_detectors + 1] = [Detector.new(); wire.max_detectors + 1],
   sweeps: [Sweep; 2],
+  // A breaker has been seen to trip since the last retest.
+  has_seen_trip: Bool = false,
   turn: End = :a,
   call: Call? = none,
   // Each end repeats this in every request, so that hushing a detector doesn't take a slot.
@@ -138,6 +140,9 @@ pub fn Driver.step(edit self) uses wire.Line {
   claim @blames_only_after_trips(old self, :a) and @blames_only_after_trips(old self, :b)
   claim @forgets_only_when_crossed(old self, :a) and @forgets_only_when_crossed(old self, :b)
 
+  // Every trip that the line shows is remembered, and none is made up.
+  claim @has_seen_trip == (old @has_seen_trip or not stays_on(:a) or not stays_on(:b))
+
   // An end is only taken to be off once the line has said so.
   claim every end: End {
     if (old self).is_powering(end) and stays_on(end) { @is_powering(end) }
@@ -176,13 +181,14 @@ pub fn Driver.reset_alarms(edit self) {
   @hushes = [none, none]
 }
 
-// Tries the shorted stretches again, for when the crew has mended one. If a short is still there,
-// its half of the ring loses power twice while it's bracketed again.
+// Tries the shorted stretches again and forgets past trips, for when the crew has mended a short.
+// If one is still there, its half of the ring loses power twice while it's bracketed again.
 pub fn Driver.retest_shorts(edit self) {
-  claim identical(self, Driver { ..old self, sweeps: @sweeps })
+  claim identical(self, Driver { ..old self, sweeps: @sweeps, has_seen_trip: false })
   claim every walk in @sweeps { walk.short is none }
 
   for edit walk in @sweeps { walk.forget_short() }
+  @has_seen_trip = false
 }
 
 // Lists every installed detector, in cable order.
@@ -238,11 +244,21 @@ pub fn Driver.cable_condition(self) -> Condition {
   claim (result is :checking(_)) == (@finding(:a) is :searching or @finding(:b) is :searching)
 
   // The cable is never called sound with a stretch that neither end has heard across.
-  claim if result is :sound {
+  claim if result is :sound | :tripped {
     (@sweeps[Int(End.a)].reach else 0) + (@sweeps[Int(End.b)].reach else 0) > @size
   }
 
-  cable.diagnose(@sweeps[Int(End.a)].finding(:a), @sweeps[Int(End.b)].finding(:b))
+  // Nor is it after a trip.
+  claim if @has_seen_trip { result is not :sound } else { result is not :tripped }
+
+  found = cable.diagnose(@sweeps[Int(End.a)].finding(:a), @sweeps[Int(End.b)].finding(:b))
+  if found is :sound and @has_seen_trip { :tripped } else { found }
+}
+
+// Whether a breaker has tripped since the last retest, and no stretch is reported as shorted. The
+// cable may have other faults too, or still be being checked.
+pub fn Driver.has_unlocated_short(self) -> Bool {
+  @has_seen_trip and @cable_condition().faults().all(fault => fault.kind != :shorted)
 }
 
 // A detector is unreachable once it hasn't answered for more than this many slots. That allows for
@@ -279,8 +295,11 @@ fn Driver.take_turn(edit self) {
   }
 
   has_other_tripped = @has_tripped(end.other())
+  is_fed = Line.is_fed(end)
+  if has_other_tripped or not is_fed { @has_seen_trip = true }
+
   edit walk = @sweeps[Int(end)]
-  if not Line.is_fed(end) {
+  if not is_fed {
     // If both ends tripped then they were joined, and the short could be anywhere.
     if has_other_tripped { walk.record_trip() } else { walk.record_trip_on_move() }
   } else if has_succeeded {
@@ -390,7 +409,10 @@ fn Driver.ask(
 }
 
 fn Driver.check_breaker(edit self, end: End) {
-  if @has_tripped(end) { @sweeps[Int(end)].record_trip() }
+  if @has_tripped(end) {
+    @sweeps[Int(end)].record_trip()
+    @has_seen_trip = true
+  }
 }
 
 fn Driver.has_tripped(self, end: End) -> Bool {

@@ -18,7 +18,7 @@ test "one fault is put on its own stretch, and no other is ever blamed" {
   for _ in 0..rig.driver.silence_limit() {
     rig.run(1)
     match rig.driver.cable_condition() {
-      :sound => {}
+      :sound | :tripped => {}
       :faulty(faults) | :checking(faults) => expect faults.all(fault => fault.stretch == stretch)
     }
   }

@@ -177,7 +177,12 @@ test "a short that flickers and then stops leaves no other stretch blamed" (
 
   rig.settle()
   condition = rig.driver.cable_condition()
-  expect condition == :sound or condition == :faulty([Fault { stretch, kind: :shorted }])
+  if flickers.is_empty() {
+    expect condition == :sound
+  } else {
+    expect condition == :tripped or condition == :faulty([Fault { stretch, kind: :shorted }])
+  }
+
   expect rig.unreachable() == []
 }
 

@@ -106,6 +106,18 @@ test "a short that's located gets one line, and a retest after its repair leaves
   expect rig.cable_lines() == "Cable: sound"
 }
 
+test "a short that isn't located follows the other cable lines" {
+  var rig = Rig.running(6)
+  rig.ring.set_cable(4, :broken)
+  rig.ring.set_cable(2, :shorted)
+  rig.ring.set_cable(2, :sound)
+  rig.run(1)
+  expect rig.cable_lines() == "Cable: still being checked\n{unlocated}"
+  rig.settle()
+  expect rig.cable_lines() == "Cable: broken between 104 and 105\n{unlocated}"
+  expect rig.driver.has_unlocated_short()
+}
+
 // Reads a report back as the crew would, where each room is named by its detector's address.
 fn rooms_under(heading: Str, text: Str) -> List<Int> {
   var found = List<Int>()
@@ -148,6 +160,7 @@ fn expect_a_full_report(rig: Rig) {
 
   if condition is :sound { cable_lines.push("Cable: sound") }
   if condition is :checking(_) { cable_lines.push("Cable: still being checked") }
+  if rig.driver.has_unlocated_short() { cable_lines.push(unlocated) }
   expect text.lines().filter(line => line.starts_with("Cable")).join("\n") == cable_lines.join("\n")
 }
 
