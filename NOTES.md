@@ -1,20 +1,7 @@
 # Notes
 
 ## Open questions
-SPEC.md is a short brief, so these were decided here. The owner may want other answers.
-- Should the crew be able to say that a detector has been cleaned? Today its correction falls by one
-  a poll, which takes a minute or two on 255 detectors. A fire that starts then needs up to 60 of
-  smoke, and not 40.
-- It names no hardware. The frames, the levels (clean air 25, alarm 40 above that, dust cap 20) and
-  the 10 ms slot are this package's own, and follow no maker's protocol or fire standard.
-- Should the driver retest a short by itself while rooms beyond it are unreachable? Today that waits
-  until the crew asks, because trying a short that's still there blacks out that half of the ring
-  for a few seconds. But on real cable, a short that flickers during the very slot that closes a
-  switch, twice running, gets a sound stretch cut out. If the other end can't get there, those rooms
-  have no cover until the retest. The simulator's cable only changes between slots, so it can't
-  show this.
-- It doesn't say that anything is saved, so a new driver starts with no alarms and no corrections.
-  A detector with 40 or more of dust then shows as a fire until it's cleaned, with no service notice.
+None.
 
 ## Rules that must always hold
 1. An alarm stays on until someone resets it, whatever happens to the cable.
@@ -38,7 +25,7 @@ SPEC.md is a short brief, so these were decided here. The owner may want other a
 - The line for a short that isn't located comes after any other cable lines.
 - A break is reported once two passes in a row stop there, and is taken back by itself when mended.
   One that comes and goes can be put on the wrong stretch until two later passes agree.
-- One checked reading is enough for an alarm. A reset clears them all, even of unreachable detectors.
+- A reset clears every alarm, even of unreachable detectors.
 - A correction grows by one after a whole dust period of higher readings, and never during an alarm.
   The period starts at the first such reading, and starts again if the detector becomes unreachable.
 - A correction falls by one with each lower reading in a row, from the second on. The poll between

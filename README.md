@@ -69,6 +69,19 @@ with the simulator.
   and reset.
 - **Dust.** Clean air reads 25, and a fire is 65 plus the detector's correction, whose cap is 20.
 
+## Limits
+- One checked reading is enough for an alarm, though heavy noise can pass the check by chance. A line
+  that was all noise raised a false alarm about every 20 minutes.
+- A short is only retested when the crew asks. They should ask when rooms beyond it are unreachable,
+  since a flicker can get a sound stretch cut out.
+- A cleaned detector's correction falls by itself, which takes a minute or two on 255 detectors. A
+  fire that starts then needs up to 60 of smoke, and not 40.
+- The frames, the levels and the 10 ms slot are the package's own, and follow no maker's protocol or
+  fire standard. A stuck detector is taken to give way to an earlier call, as any caller does. One
+  that jams the call windows is noise, and fires then wait for their routine polls.
+- A new driver starts with no alarms and no corrections. A detector with 40 or more of dust then
+  shows as a fire until it's cleaned.
+
 ## What's proved
 These hold whatever the line does, unless they say otherwise.
 
