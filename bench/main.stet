@@ -11,7 +11,7 @@ type Recording { answers: List<Currents> }
 
 Recording is Line {
   fn feed(self, _end: End) {}
-  fn exchange(self, _end: End, frame: u64) -> Currents { @answers[Int(frame >> 40) - 1] }
+  fn exchange(self, _end: End, frame: u64) -> Currents { @answers[Int(frame >> 56) - 1] }
   fn is_fed(self, _end: End) -> Bool { true }
 }
 
