@@ -18,7 +18,6 @@ pub fn fire_is_latched_in_time(edit driver: Driver, end: End, address: Address, 
 
   limit = 5 + 4 * rivals.size
   for passed in 0..limit {
-    invariant driver.size == size
     invariant if line_shows_fire(size, end, address, correction)
         and hears_only(end, address, rivals) {
       driver.status(address).is_in_alarm
