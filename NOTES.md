@@ -30,6 +30,8 @@ None.
   The period starts at the first such reading, and starts again if the detector becomes unreachable.
 - A correction falls by one with each lower reading in a row, from the second on. The poll between
   gives the detector its new level first, so that it calls for any fire.
+- While its correction is changing, a detector can call at a reading one short of a fire. That raises
+  no alarm, but counts as a fire that's calling in rule 2.
 - A service notice clears by itself once cleaning has brought the correction down to half its cap.
 - A detector is stuck calling once three of its answers come with its own call, though it had no
   reason to call or had been hushed, and it isn't found quiet in between. The notice clears when it's
