@@ -5,9 +5,10 @@ None.
 
 ## Rules that must always hold
 1. An alarm stays on until someone resets it, whatever happens to the cable.
-2. A fire in a room that the driver can reach is latched within 5 slots, plus at most 8 for each
-   detector that's stuck calling and 4 for each other fire that's calling. That's on any size of
-   ring, and after any reset. Only noise and loss of power add to it.
+2. A fire in a room that's in service and that the driver can reach is latched within 5 slots, plus
+   at most 8 for each detector that's stuck calling and 4 for each other fire that's calling. That's
+   on any size of ring, after any reset, and whatever mode any room is or was in. A fire that was
+   held back is timed from its room's return. Only noise and loss of power add to it.
 3. Dust correction never exceeds its cap and only creeps up, so it can't hide a slow fire.
 4. A detector whose correction reaches the cap gets a service notice.
 5. Every installed detector is listed as answering or unreachable, and one that has gone quiet
@@ -16,6 +17,14 @@ None.
 7. There's no alarm without a reading of smoke from that room's detector.
 8. One burst of noise on a silent line is never an answer or a fire.
 9. The cable is never called sound if the driver has seen a trip since the last retest.
+10. No room's alarm is held back unless it was put out of service or under test, or for longer than
+    was asked, and the report names the room all that time.
+11. Neither mode ends a latched alarm or lets a correction grow.
+12. A smoky room in either mode counts as a fire that's calling for at most 16 × (size + 2) slots
+    after its smoke starts, a reset, a change in the cable or its power, or any room's change of mode
+    or return.
+13. A test is passed only by a reading, taken during it, that would be a fire, and that's seen within
+    a fire's limit. A test that ends without a pass leaves a notice, which only a later pass clears.
 
 ## Other rules
 - A stretch is blamed for a short only when powering it has tripped that end alone, twice running.
@@ -27,7 +36,8 @@ None.
   One that comes and goes can be put on the wrong stretch until two later passes agree.
 - A reset clears every alarm, even of unreachable detectors.
 - A correction grows by one after a whole dust period of higher readings, and never during an alarm.
-  The period starts at the first such reading, and starts again if the detector becomes unreachable.
+  The period starts at the first such reading, and starts again if the detector becomes unreachable,
+  or comes back from either mode.
 - A correction falls by one with each lower reading in a row, from the second on. The poll between
   gives the detector its new level first, so that it calls for any fire.
 - While its correction is changing, a detector can call at a reading one short of a fire. That raises
@@ -38,3 +48,9 @@ None.
   found quiet, which takes one poll, or two if other stuck detectors drown it out.
 - A stuck detector isn't named while it's unreachable. When it answers again, it's named until it's
   found quiet.
+- Asking again for a test that's running keeps its pass, and leaves no notice. A test that's asked for
+  after the last one ended starts out waiting.
+- A room that's in alarm can be tested, and passes as any other does.
+- The last checked reading that shows smoke as held back may be from before the room's mode began.
+- Fires that are already latched call once more when a room that was hushed has to be heard again,
+  because it comes back with no alarm or starts a test. Each then counts as calling in rule 2.
