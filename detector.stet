@@ -5,6 +5,7 @@
 
 must not panic
 
+import ./mode { Booking, Mode, ModeSlots }
 import ./wire { Address, Request }
 
 // What a clean detector reads in clean air.
@@ -46,6 +47,7 @@ pub type Detector {
   pub readonly false_calls: FalseCalls = 0,
   // It wasn't heard when it was last listened for, and hasn't made a false call since.
   pub readonly was_missed: Bool = false,
+  pub readonly booking: Booking = Booking.new(),
 }
   claim if @is_in_alarm { @high_since is none }
   claim if @correction == correction_cap { @needs_service }
@@ -69,14 +71,16 @@ pub fn Detector.record_reading(edit self, reading: u8, slot: Size, timing: Timin
   // No amount of dust hides a fire.
   claim if reading >= 85 { @is_in_alarm }
 
+  // This slot hasn't finished, so a mode that ends with it still covers the reading.
+  is_in_service = @booking.mode_at(slot - 1) == :in_service
   if not @is_answering(slot, timing) { @high_since = none }
   @last_answer_slot = slot
-  if reading >= @alarm_level() {
+  if reading >= @alarm_level() and is_in_service {
     @high_since = none
     @is_in_alarm = true
   }
 
-  @track_dust(reading, slot, timing.dust_period)
+  @track_dust(reading, slot, timing.dust_period, may_grow: is_in_service and not @is_in_alarm)
 }
 
 // Takes note of who was calling as this detector answered a request.
@@ -115,9 +119,22 @@ pub fn Detector.reset_alarm(edit self) {
   @is_in_alarm = false
 }
 
-fn Detector.track_dust(edit self, reading: u8, slot: Size, dust_period: DustPeriod) {
+pub fn Detector.start_mode(edit self, mode: Mode, slots: ModeSlots, slot: Size) {
+  @booking.start(mode, slots, slot)
+  @high_since = none
+}
+
+pub fn Detector.end_mode(edit self, slot: Size) { @booking.end(slot) }
+
+fn Detector.track_dust(
+  edit self,
+  reading: u8,
+  slot: Size,
+  dust_period: DustPeriod,
+  may_grow: Bool,
+) {
   excess = Int(reading) - clean_reading - @correction
-  if excess <= 0 or @is_in_alarm {
+  if excess <= 0 or not may_grow {
     @high_since = none
 
     // Even a fall is one step at a time, so that one stray reading can't undo days of tracking.

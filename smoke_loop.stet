@@ -8,13 +8,16 @@ must only panic explicitly
 
 import ./cable { Condition, Fault, Finding }
 import ./detector { Detector, Timing }
+import ./mode { ModeSlots }
 import ./sweep { Depth, Sweep }
 import ./wire { Address, Currents, DetectorCount, End, Era, Line, Pulses, Request, Stretch }
 
 pub type Correction = detector.Correction
 pub type DustPeriod = detector.DustPeriod
+pub type Mode = mode.Mode
 
 pub const correction_cap = detector.correction_cap
+pub const max_mode_slots = mode.max_mode_slots
 
 // With the usual slot of 10 ms.
 pub const slots_per_hour = 360_000
@@ -35,7 +38,14 @@ pub data Status {
   needs_service: Bool,
   // It's answering, but calls without a fire and can't be hushed.
   is_stuck_calling: Bool = false,
+  // Its readings only raise an alarm while it's in service.
+  mode: Mode = :in_service,
+  // How many slots have to run before it's back in service.
+  slots_left: Int = 0,
 }
+
+// A mode was asked for less than one slot, or for more than `max_mode_slots`.
+pub data TimeRefused { slots: Int }
 
 // A detector that has called for attention, and the end that heard it. If another one answered that
 // poll, any call of its own was drowned out.
@@ -191,6 +201,20 @@ pub fn Driver.retest_shorts(edit self) {
   @has_seen_trip = false
 }
 
+// Holds back a room's alarm, even for a real fire, until this many slots have run.
+pub fn Driver.take_out_of_service(edit self, address: Address, slots: Int) fails TimeRefused {
+  require address <= @size
+
+  @start_mode(address, :out_of_service, slots)
+}
+
+// Puts a room back in service early. One that's already in service is left as it is.
+pub fn Driver.put_back(edit self, address: Address) {
+  require address <= @size
+
+  @detectors[address].end_mode(@slot)
+}
+
 // Lists every installed detector, in cable order.
 pub fn Driver.statuses(self) -> List<Status> {
   claim result.size == @size and every index, status in result { status == @status(index + 1) }
@@ -219,6 +243,8 @@ pub fn Driver.status(self, address: Address) -> Status {
     correction: known.correction,
     needs_service: known.needs_service,
     is_stuck_calling: is_answering and known.is_stuck_calling(),
+    mode: known.booking.mode_at(@slot),
+    slots_left: known.booking.slots_left(@slot),
   }
 }
 
@@ -267,6 +293,11 @@ pub fn Driver.silence_limit(self) -> Size { 16 * (@size + 2) }
 
 fn Driver.timing(self) -> Timing {
   Timing { dust_period: @dust_period, silence_limit: @silence_limit() }
+}
+
+fn Driver.start_mode(edit self, address: Address, wanted: Mode, slots: Int) {
+  time = ModeSlots.of(slots) else fail TimeRefused { slots }
+  @detectors[address].start_mode(wanted, time, @slot)
 }
 
 fn Driver.take_turn(edit self) {

@@ -1,0 +1,35 @@
+// Whether one room is in service, and when it comes back if it isn't.
+//
+// The mode is worked out from the driver's clock, so nothing has to happen for a room to come back.
+
+must not panic
+
+// A day, with the usual slot of 10 ms.
+pub const max_mode_slots = 8_640_000
+
+pub type ModeSlots = Int where 1 <= it <= max_mode_slots
+
+pub type Mode = in_service | out_of_service
+
+// The mode that was last asked for, which may be over. In each method, `now` is how many slots have
+// run.
+pub type Booking {
+  pub readonly mode: Mode = :in_service,
+  // The mode is over once this many slots have run.
+  pub readonly ends: Int = 0,
+} where ends >= 0
+
+pub fn Booking.new() -> Booking { Booking {} }
+
+pub fn Booking.mode_at(self, now: Int) -> Mode {
+  if now < @ends { @mode } else { :in_service }
+}
+
+pub fn Booking.slots_left(self, now: Size) -> Int { max(@ends - now, 0) }
+
+pub fn Booking.start(edit self, mode: Mode, slots: ModeSlots, now: Size) {
+  @mode = mode
+  @ends = now + slots
+}
+
+pub fn Booking.end(edit self, now: Size) { @ends = min(@ends, now) }

@@ -1,0 +1,144 @@
+// Rooms that are taken out of service.
+
+import ../simulator { Cable }
+import ../smoke_loop { TimeRefused, alarm_slots }
+import ./rig { Rig }
+
+// Room 103 has been out of service, and smoky, for 1,000 of its 12,000 slots.
+fn with_building_work() -> Rig {
+  var rig = Rig(6)
+  rig.run(500)
+  rig.driver.take_out_of_service(3, 12_000)
+  rig.ring.set_smoke(3, 90)
+  rig.run(1000)
+  rig
+}
+
+test "a fire is held back for just the time that was asked, and then latched" {
+  var rig = with_building_work()
+  rig.run(5000)
+  rig.run(5999)
+  expect rig.driver.status(3).mode == :out_of_service and rig.driver.status(3).slots_left == 1
+  rig.run(1)
+  expect rig.driver.status(3).mode == :in_service and rig.driver.status(3).slots_left == 0
+  expect rig.alarms() == []
+  rig.run(alarm_slots)
+  expect rig.alarms() == [3]
+}
+
+test "smoke that clears before the room comes back is never an alarm" {
+  var rig = with_building_work()
+  rig.ring.set_smoke(3, 0)
+  rig.run(20_000)
+  expect rig.report() == "Cable: sound\nAnswering: 101, 102, 103, 104, 105, 106"
+}
+
+test "a reading in a mode's last slot is held back, and one in the next slot isn't" {
+  // The only detector is read in every slot.
+  var rig = Rig.running(1)
+  slots = each(1..=4)
+  rig.driver.take_out_of_service(1, slots)
+  rig.ring.set_smoke(1, 40)
+  rig.run(slots)
+  expect rig.alarms() == []
+  rig.run(1)
+  expect rig.alarms() == [1]
+}
+
+test "a latched alarm stays until it's reset, and comes back when its room is put back" {
+  var rig = Rig(6)
+  rig.run(500)
+  rig.ring.set_smoke(2, 90)
+  rig.run(100)
+  rig.driver.take_out_of_service(2, 6000)
+  rig.run(100)
+  expect rig.alarms() == [2]
+  rig.driver.reset_alarms()
+  rig.run(1000)
+  expect rig.alarms() == []
+  rig.driver.put_back(2)
+  rig.run(alarm_slots)
+  expect rig.alarms() == [2]
+}
+
+test "asking again replaces the time left, with a longer or a shorter one" {
+  var rig = with_building_work()
+  slots = each(1, 50, 15_000)
+  rig.driver.take_out_of_service(3, slots)
+  expect rig.driver.status(3).slots_left == slots
+  rig.run(slots)
+  expect rig.alarms() == []
+  rig.run(alarm_slots)
+  expect rig.alarms() == [3]
+}
+
+test "a time that's out of range is refused, and changes nothing" {
+  var rig = with_building_work()
+  slots = each(0, -1, 8_640_001, Int.min_value(), Int.max_value())
+  before = copy rig.driver
+  expect rig.driver.take_out_of_service(each(3, 4), slots) fails TimeRefused { .. }
+  expect rig.driver.statuses() == before.statuses()
+}
+
+test "resets, retests and cable faults change neither the mode nor its time" {
+  var rig = with_building_work()
+  rig.ring.set_cable(each(2, 3), each(Cable.shorted, :broken))
+  rig.run(500)
+  rig.driver.reset_alarms()
+  rig.driver.retest_shorts()
+  rig.run(500)
+  status = rig.driver.status(3)
+  expect status.mode == :out_of_service and status.slots_left == 10_000
+  expect rig.alarms() == [] and rig.unreachable() == []
+}
+
+test "a room comes back even while it's unreachable" {
+  var rig = Rig(20)
+  rig.run(500)
+  rig.driver.take_out_of_service(10, 2000)
+  rig.ring.set_smoke(10, 90)
+  rig.run(100)
+  for stretch in [7, 12] { rig.ring.set_cable(stretch, :broken) }
+  rig.run(900)
+  expect rig.unreachable() == [8, 9, 10, 11, 12]
+  rig.run(1000)
+  expect rig.driver.status(10).mode == :in_service and rig.driver.status(10).contact == :unreachable
+  expect rig.alarms() == []
+  for stretch in [7, 12] { rig.ring.set_cable(stretch, :sound) }
+  rig.run(1000)
+  expect rig.report().starts_with("FIRE: 110\n")
+}
+
+test "out of service, a correction doesn't grow, but cleaning still lowers it" {
+  var rig = Rig(4, 200)
+  rig.driver.take_out_of_service(2, 10_000)
+  rig.ring.set_dust(2, 30)
+  rig.run(10_200)
+  expect rig.driver.status(2).correction == 0
+  rig.run(5000)
+  expect rig.driver.status(2).correction == 20 and rig.report().lines().has("Needs cleaning: 102")
+  rig.driver.take_out_of_service(2, 10_000)
+  rig.ring.set_dust(2, 0)
+  rig.run(1000)
+  expect rig.driver.status(2).correction == 0 and not rig.report().contains("Needs cleaning")
+}
+
+test "a dust period starts again after the shortest time out, but not if the room never left" {
+  var rig = Rig(4, 200)
+  rig.ring.set_dust(2, 5)
+  rig.run(190)
+  has_left = each(false, true)
+  if has_left { rig.driver.take_out_of_service(2, 1) }
+  rig.driver.put_back(2)
+  rig.run(200)
+  expect rig.driver.status(2).correction == if has_left { 0 } else { 1 }
+}
+
+test "a room that's out of service is named as stuck if it is, but not for smoke" {
+  var rig = with_building_work()
+  expect rig.stuck() == []
+  rig.ring.set_smoke(3, 0)
+  rig.ring.set_health(3, :babbling)
+  rig.settle()
+  expect rig.stuck() == [3]
+}
