@@ -36,6 +36,8 @@ pub data Timing { dust_period: DustPeriod, silence_limit: Size }
 pub type Detector {
   pub readonly last_answer_slot: Size? = none,
   pub readonly is_in_alarm: Bool = false,
+  // Its last reading was at a fire's level, whether or not that raised an alarm.
+  pub readonly has_smoke: Bool = false,
   pub readonly correction: Correction = 0,
   pub readonly needs_service: Bool = false,
   // When the current dust period began. The reading in that slot, and every one since, has been
@@ -75,7 +77,8 @@ pub fn Detector.record_reading(edit self, reading: u8, slot: Size, timing: Timin
   is_in_service = @booking.mode_at(slot - 1) == :in_service
   if not @is_answering(slot, timing) { @high_since = none }
   @last_answer_slot = slot
-  if reading >= @alarm_level() and is_in_service {
+  @has_smoke = reading >= @alarm_level()
+  if @has_smoke and is_in_service {
     @high_since = none
     @is_in_alarm = true
   }

@@ -5,7 +5,7 @@ pub module
 must only panic explicitly
 
 import ./cable { Fault }
-import ./smoke_loop { Driver, Status }
+import ./smoke_loop { Driver, Status, slots_per_minute }
 import ./wire { Address }
 
 // Returns lines of text, with the most urgent first. `rooms` has the name of each detector's room,
@@ -16,6 +16,7 @@ pub fn for_crew(driver: Driver, rooms: [Text]) -> Text {
   roll = Roll.of(driver)
   var lines = List<Text>()
   add_rooms(edit lines, "FIRE", roll.fires, rooms)
+  add_rooms(edit lines, "Smoke, alarm held back", roll.held_back, rooms)
 
   condition = driver.cable_condition()
   add_faults(edit lines, condition.faults(), rooms)
@@ -28,6 +29,7 @@ pub fn for_crew(driver: Driver, rooms: [Text]) -> Text {
   if driver.has_unlocated_short() { lines.push("Cable: tripped by a short that isn't located") }
 
   add_rooms(edit lines, "Unreachable", roll.unreachable, rooms)
+  add_modes(edit lines, "Out of service", roll.out_of_service, rooms, driver)
   add_rooms(edit lines, "Stuck calling, needs replacing", roll.stuck, rooms)
   add_rooms(edit lines, "Needs cleaning", roll.dirty, rooms)
   add_rooms(edit lines, "Answering", roll.answering, rooms)
@@ -37,7 +39,9 @@ pub fn for_crew(driver: Driver, rooms: [Text]) -> Text {
 // The detectors that go under each heading.
 type Roll {
   fires: List<Address> = [],
+  held_back: List<Address> = [],
   unreachable: List<Address> = [],
+  out_of_service: List<Address> = [],
   stuck: List<Address> = [],
   dirty: List<Address> = [],
   answering: List<Address> = [],
@@ -53,6 +57,8 @@ fn Roll.of(driver: Driver) -> Roll {
     address = index + 1
     status = driver.status(address)
     if status.is_in_alarm { roll.fires.push(address) }
+    if status.is_smoke_held_back { roll.held_back.push(address) }
+    if status.mode == :out_of_service { roll.out_of_service.push(address) }
     if status.is_stuck_calling { roll.stuck.push(address) }
     if status.needs_service { roll.dirty.push(address) }
     match status.contact {
@@ -67,7 +73,9 @@ fn Roll.of(driver: Driver) -> Roll {
 // Each detector up to `last` is listed once under each heading that's true of it, and no other is.
 spec fn Roll.covers(self, driver: Driver, last: Int) -> Bool {
   lists(@fires, driver, last, status => status.is_in_alarm)
+    and lists(@held_back, driver, last, status => status.is_smoke_held_back)
     and lists(@unreachable, driver, last, status => status.contact != :answering)
+    and lists(@out_of_service, driver, last, status => status.mode == :out_of_service)
     and lists(@stuck, driver, last, status => status.is_stuck_calling)
     and lists(@dirty, driver, last, status => status.needs_service)
     and lists(@answering, driver, last, status => status.contact == :answering)
@@ -89,9 +97,30 @@ spec fn lists(
 fn add_rooms(edit lines: List<Text>, heading: Str, addresses: [Address], rooms: [Text]) {
   proved require every address in addresses { address <= rooms.size }
 
-  if addresses.is_empty() { return }
-  names = addresses.map(address => rooms[address - 1])
-  lines.push("{heading}: {names.join(", ")}")
+  add_line(edit lines, heading, addresses.map(address => rooms[address - 1]))
+}
+
+// Lists rooms with the time that each has left in its mode.
+fn add_modes(
+  edit lines: List<Text>,
+  heading: Str,
+  addresses: [Address],
+  rooms: [Text],
+  driver: Driver,
+) {
+  proved require rooms.size == driver.size
+  proved require every address in addresses { address <= rooms.size }
+
+  entries = addresses.map(address => {
+    minutes = driver.status(address).slots_left.ceil_div(slots_per_minute)
+    "{rooms[address - 1]} ({minutes} min)"
+  })
+
+  add_line(edit lines, heading, entries)
+}
+
+fn add_line(edit lines: List<Text>, heading: Str, entries: [Text]) {
+  if not entries.is_empty() { lines.push("{heading}: {entries.join(", ")}") }
 }
 
 fn add_faults(edit lines: List<Text>, faults: [Fault], rooms: [Text]) {

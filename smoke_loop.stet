@@ -20,7 +20,8 @@ pub const correction_cap = detector.correction_cap
 pub const max_mode_slots = mode.max_mode_slots
 
 // With the usual slot of 10 ms.
-pub const slots_per_hour = 360_000
+pub const slots_per_minute = 6000
+pub const slots_per_hour = 60 * slots_per_minute
 
 // A fire that the driver can reach is latched within this many slots, on a line with no noise or
 // trips. Each other detector that's calling adds up to 4, whether it has a fire or is stuck.
@@ -42,6 +43,8 @@ pub data Status {
   mode: Mode = :in_service,
   // How many slots have to run before it's back in service.
   slots_left: Int = 0,
+  // It's answering and its last reading was at a fire's level, but its mode keeps it from an alarm.
+  is_smoke_held_back: Bool = false,
 }
 
 // A mode was asked for less than one slot, or for more than `max_mode_slots`.
@@ -236,6 +239,7 @@ pub fn Driver.status(self, address: Address) -> Status {
 
   known = @detectors[address]
   is_answering = known.is_answering(@slot, @timing())
+  current = known.booking.mode_at(@slot)
   Status {
     address,
     contact: if is_answering { :answering } else { :unreachable },
@@ -243,8 +247,12 @@ pub fn Driver.status(self, address: Address) -> Status {
     correction: known.correction,
     needs_service: known.needs_service,
     is_stuck_calling: is_answering and known.is_stuck_calling(),
-    mode: known.booking.mode_at(@slot),
+    mode: current,
     slots_left: known.booking.slots_left(@slot),
+    is_smoke_held_back: current != :in_service
+      and is_answering
+      and known.has_smoke
+      and not known.is_in_alarm,
   }
 }
 

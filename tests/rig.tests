@@ -55,6 +55,15 @@ pub fn Rig.alarms(self) -> List<Int> {
   @driver.statuses().filter(status => status.is_in_alarm).map(status => status.address)
 }
 
+// The report's line with this heading, if it has one.
+pub fn Rig.line(self, heading: Str) -> Text? {
+  for line in @report().lines() {
+    if line.starts_with("{heading}: ") { return line }
+  }
+
+  none
+}
+
 // Detector 1 is room 101, and so on.
 pub fn Rig.report(self) -> Text {
   report.for_crew(@driver, List.filled_by(@driver.size, index => "{101 + index}"))

@@ -16,12 +16,21 @@ fn with_building_work() -> Rig {
 
 test "a fire is held back for just the time that was asked, and then latched" {
   var rig = with_building_work()
+  expect rig.report() == """
+    Smoke, alarm held back: 103
+    Cable: sound
+    Out of service: 103 (2 min)
+    Answering: 101, 102, 103, 104, 105, 106
+    """
+
   rig.run(5000)
+  expect rig.line("Out of service") == "Out of service: 103 (1 min)"
   rig.run(5999)
+  expect rig.line("Out of service") == "Out of service: 103 (1 min)"
   expect rig.driver.status(3).mode == :out_of_service and rig.driver.status(3).slots_left == 1
   rig.run(1)
   expect rig.driver.status(3).mode == :in_service and rig.driver.status(3).slots_left == 0
-  expect rig.alarms() == []
+  expect rig.report() == "Cable: sound\nAnswering: 101, 102, 103, 104, 105, 106"
   rig.run(alarm_slots)
   expect rig.alarms() == [3]
 }
@@ -31,6 +40,25 @@ test "smoke that clears before the room comes back is never an alarm" {
   rig.ring.set_smoke(3, 0)
   rig.run(20_000)
   expect rig.report() == "Cable: sound\nAnswering: 101, 102, 103, 104, 105, 106"
+}
+
+test "smoke is only shown as held back while it's at a fire's level" {
+  var rig = with_building_work()
+  for smoke in [40, 39, 40] {
+    rig.ring.set_smoke(3, u8(smoke))
+    rig.run(12)
+    expect rig.driver.status(3).is_smoke_held_back == (smoke == 40)
+  }
+}
+
+test "the time left is rounded up to minutes, and rooms are in cable order" {
+  var rig = Rig.running(6)
+  for (address, slots) in [(5, 1), (3, 360_000), (6, 6001), (1, 8_640_000)] {
+    rig.driver.take_out_of_service(address, slots)
+  }
+
+  expect rig.line("Out of service")
+    == "Out of service: 101 (1440 min), 103 (60 min), 105 (1 min), 106 (2 min)"
 }
 
 test "a reading in a mode's last slot is held back, and one in the next slot isn't" {
@@ -52,10 +80,10 @@ test "a latched alarm stays until it's reset, and comes back when its room is pu
   rig.run(100)
   rig.driver.take_out_of_service(2, 6000)
   rig.run(100)
-  expect rig.alarms() == [2]
+  expect rig.report().starts_with("FIRE: 102\nCable: sound\nOut of service: 102 (1 min)\n")
   rig.driver.reset_alarms()
   rig.run(1000)
-  expect rig.alarms() == []
+  expect rig.alarms() == [] and rig.report().starts_with("Smoke, alarm held back: 102\n")
   rig.driver.put_back(2)
   rig.run(alarm_slots)
   expect rig.alarms() == [2]
@@ -100,7 +128,8 @@ test "a room comes back even while it's unreachable" {
   rig.run(100)
   for stretch in [7, 12] { rig.ring.set_cable(stretch, :broken) }
   rig.run(900)
-  expect rig.unreachable() == [8, 9, 10, 11, 12]
+  expect rig.report().contains("Unreachable: 108, 109, 110, 111, 112\nOut of service: 110 (1 min)")
+  expect rig.line("Smoke, alarm held back") is none
   rig.run(1000)
   expect rig.driver.status(10).mode == :in_service and rig.driver.status(10).contact == :unreachable
   expect rig.alarms() == []
