@@ -74,10 +74,12 @@ pub fn Detector.record_reading(edit self, reading: u8, slot: Size, timing: Timin
   claim if reading >= 85 { @is_in_alarm }
 
   // This slot hasn't finished, so a mode that ends with it still covers the reading.
-  is_in_service = @booking.mode_at(slot - 1) == :in_service
+  slots_run = slot - 1
+  is_in_service = @booking.mode_at(slots_run) == :in_service
   if not @is_answering(slot, timing) { @high_since = none }
   @last_answer_slot = slot
   @has_smoke = reading >= @alarm_level()
+  if @has_smoke { @booking.record_smoke(slots_run) }
   if @has_smoke and is_in_service {
     @high_since = none
     @is_in_alarm = true

@@ -30,7 +30,9 @@ pub fn for_crew(driver: Driver, rooms: [Text]) -> Text {
 
   add_rooms(edit lines, "Unreachable", roll.unreachable, rooms)
   add_modes(edit lines, "Out of service", roll.out_of_service, rooms, driver)
+  add_modes(edit lines, "Under test", roll.under_test, rooms, driver)
   add_rooms(edit lines, "Stuck calling, needs replacing", roll.stuck, rooms)
+  add_rooms(edit lines, "Test not passed", roll.missed_tests, rooms)
   add_rooms(edit lines, "Needs cleaning", roll.dirty, rooms)
   add_rooms(edit lines, "Answering", roll.answering, rooms)
   lines.join("\n")
@@ -42,7 +44,9 @@ type Roll {
   held_back: List<Address> = [],
   unreachable: List<Address> = [],
   out_of_service: List<Address> = [],
+  under_test: List<Address> = [],
   stuck: List<Address> = [],
+  missed_tests: List<Address> = [],
   dirty: List<Address> = [],
   answering: List<Address> = [],
 }
@@ -59,7 +63,9 @@ fn Roll.of(driver: Driver) -> Roll {
     if status.is_in_alarm { roll.fires.push(address) }
     if status.is_smoke_held_back { roll.held_back.push(address) }
     if status.mode == :out_of_service { roll.out_of_service.push(address) }
+    if status.mode is :under_test(_) { roll.under_test.push(address) }
     if status.is_stuck_calling { roll.stuck.push(address) }
+    if status.has_missed_test { roll.missed_tests.push(address) }
     if status.needs_service { roll.dirty.push(address) }
     match status.contact {
       :answering => roll.answering.push(address)
@@ -76,7 +82,9 @@ spec fn Roll.covers(self, driver: Driver, last: Int) -> Bool {
     and lists(@held_back, driver, last, status => status.is_smoke_held_back)
     and lists(@unreachable, driver, last, status => status.contact != :answering)
     and lists(@out_of_service, driver, last, status => status.mode == :out_of_service)
+    and lists(@under_test, driver, last, status => status.mode is :under_test(_))
     and lists(@stuck, driver, last, status => status.is_stuck_calling)
+    and lists(@missed_tests, driver, last, status => status.has_missed_test)
     and lists(@dirty, driver, last, status => status.needs_service)
     and lists(@answering, driver, last, status => status.contact == :answering)
 }
@@ -112,8 +120,9 @@ fn add_modes(
   proved require every address in addresses { address <= rooms.size }
 
   entries = addresses.map(address => {
-    minutes = driver.status(address).slots_left.ceil_div(slots_per_minute)
-    "{rooms[address - 1]} ({minutes} min)"
+    status = driver.status(address)
+    outcome = if status.mode is :under_test(so_far) { "{so_far.name}, " } else { "" }
+    "{rooms[address - 1]} ({outcome}{status.slots_left.ceil_div(slots_per_minute)} min)"
   })
 
   add_line(edit lines, heading, entries)

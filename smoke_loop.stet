@@ -15,6 +15,7 @@ import ./wire { Address, Currents, DetectorCount, End, Era, Line, Pulses, Reques
 pub type Correction = detector.Correction
 pub type DustPeriod = detector.DustPeriod
 pub type Mode = mode.Mode
+pub type Outcome = mode.Outcome
 
 pub const correction_cap = detector.correction_cap
 pub const max_mode_slots = mode.max_mode_slots
@@ -45,6 +46,8 @@ pub data Status {
   slots_left: Int = 0,
   // It's answering and its last reading was at a fire's level, but its mode keeps it from an alarm.
   is_smoke_held_back: Bool = false,
+  // A test of it ended without a pass, and it hasn't passed one since.
+  has_missed_test: Bool = false,
 }
 
 // A mode was asked for less than one slot, or for more than `max_mode_slots`.
@@ -211,6 +214,14 @@ pub fn Driver.take_out_of_service(edit self, address: Address, slots: Int) fails
   @start_mode(address, :out_of_service, slots)
 }
 
+// The same, but a reading that would be a fire passes the test. The room stays under test after
+// that, so that the smoke can clear.
+pub fn Driver.put_under_test(edit self, address: Address, slots: Int) fails TimeRefused {
+  require address <= @size
+
+  @start_mode(address, :under_test(:waiting), slots)
+}
+
 // Puts a room back in service early. One that's already in service is left as it is.
 pub fn Driver.put_back(edit self, address: Address) {
   require address <= @size
@@ -253,6 +264,7 @@ pub fn Driver.status(self, address: Address) -> Status {
       and is_answering
       and known.has_smoke
       and not known.is_in_alarm,
+    has_missed_test: known.booking.has_missed_test(@slot),
   }
 }
 
