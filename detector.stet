@@ -67,6 +67,16 @@ pub fn Detector.is_answering(self, slot: Size, timing: Timing) -> Bool {
   @last_answer_slot is some(last) and slot - last <= timing.silence_limit
 }
 
+// Whether the driver can do without its calls, once this many slots have run. A test has to be
+// heard until it's passed, even if the room is in alarm.
+pub fn Detector.can_be_hushed(self, slot: Size) -> Bool {
+  match @booking.mode_at(slot) {
+    :in_service => @is_in_alarm
+    :out_of_service | :under_test(:passed) => true
+    :under_test(:waiting) => false
+  }
+}
+
 pub fn Detector.record_reading(edit self, reading: u8, slot: Size, timing: Timing) {
   claim @has_recorded(old self, reading, slot, timing)
 

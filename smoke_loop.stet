@@ -72,6 +72,10 @@ pub type Driver {
   // Each end repeats this in every request, so that hushing a detector doesn't take a slot.
   hushes: [Address?; 2] = [none, none],
   era: Era = 0,
+  // Which detectors have been hushed in this era, by address.
+  was_hushed: [Bool; wire.max_detectors + 1] = [false; wire.max_detectors + 1],
+  // No room changes its mode until this many slots have run, so the hushes needn't be looked at.
+  next_review: Int = 0,
   // Whose call wins in each end's next turn. The last one that was heard goes to the back, so none
   // is heard twice while another waits.
   first_callers: [Address; 2],
@@ -177,6 +181,7 @@ pub fn Driver.step(edit self) uses wire.Line {
     }
   }
 
+  if @slot >= @next_review { @review_hushes() }
   @slot += 1
   @check_breaker(:a)
   @check_breaker(:b)
@@ -190,11 +195,8 @@ pub fn Driver.reset_alarms(edit self) {
   claim every hush in @hushes { hush is none }
   claim @era == (old @era + Int(any hush in old @hushes { hush is not none })) % 32_768
 
+  @end_hushes()
   for edit known in @detectors { known.reset_alarm() }
-
-  // An era with no hush is kept, so that a run of resets can't bring an old one's number round.
-  if @hushes.any(hush => hush is not none) { @era = (@era + 1) % wire.era_count }
-  @hushes = [none, none]
 }
 
 // Tries the shorted stretches again and forgets past trips, for when the crew has mended a short.
@@ -227,6 +229,7 @@ pub fn Driver.put_back(edit self, address: Address) {
   require address <= @size
 
   @detectors[address].end_mode(@slot)
+  @next_review = @slot
 }
 
 // Lists every installed detector, in cable order.
@@ -318,6 +321,34 @@ fn Driver.timing(self) -> Timing {
 fn Driver.start_mode(edit self, address: Address, wanted: Mode, slots: Int) {
   time = ModeSlots.of(slots) else fail TimeRefused { slots }
   @detectors[address].start_mode(wanted, time, @slot)
+  @next_review = @slot
+}
+
+// Ends the hushes if a detector that has one has to be heard again. They all have to end, since
+// there's no time to tell a whole floor one by one. Those that needn't be heard are hushed again.
+fn Driver.review_hushes(edit self) {
+  var must_end = false, next = Int.max_value()
+  for address, known in @detectors {
+    if @was_hushed[address] and not known.can_be_hushed(@slot) { must_end = true }
+    if known.booking.ends > @slot { next = min(next, known.booking.ends) }
+  }
+
+  if must_end { @end_hushes() }
+  @next_review = next
+}
+
+fn Driver.end_hushes(edit self) {
+  // An era with no hush is kept, so that a run of resets can't bring an old one's number round.
+  if @hushes.any(hush => hush is not none) { @era = (@era + 1) % wire.era_count }
+  @hushes = [none, none]
+  @was_hushed = [false; wire.max_detectors + 1]
+}
+
+fn Driver.hush_if_unneeded(edit self, end: End, address: Address) {
+  if @detectors[address].can_be_hushed(@slot) {
+    @hushes[Int(end)] = address
+    @was_hushed[address] = true
+  }
 }
 
 fn Driver.take_turn(edit self) {
@@ -382,8 +413,8 @@ fn Driver.poll(edit self, end: End, address: Address, closes_switch: Bool) -> Bo
       drowned: if has_answered and address != from { address } else { none },
     }
 
-    // One that's latched already is still asked, to see whether it obeys its hush.
-    if @detectors[from].is_in_alarm { @hushes[Int(end)] = from }
+    // One that can be hushed already is still asked, to see whether it obeys.
+    @hush_if_unneeded(end, from)
   }
 
   has_answered
@@ -408,8 +439,9 @@ fn Driver.answer_call(edit self, call: Call) {
     @detectors[first_caller].record_listening(is_heard: caller == first_caller)
   }
 
-  // A caller is only hushed once its alarm is latched, so it calls again if its answer is lost.
-  if @detectors[call.from].is_in_alarm { @hushes[Int(call.end)] = call.from }
+  // A caller isn't hushed until its fire is latched or its test is passed, so it calls again if its
+  // answer is lost.
+  @hush_if_unneeded(call.end, call.from)
 }
 
 fn Driver.has_just_answered(self, address: Address) -> Bool {

@@ -17,7 +17,8 @@ pub type DetectorCount = Int where 1 <= it <= max_detectors
 pub type Stretch = Int where 0 <= it <= max_detectors
 pub type End = a | b
 
-// An era is the time from one reset of alarms to the next. Its number has 15 bits, and wraps round.
+// An era lasts until the driver has to hear a detector that it has hushed, as it does after a reset
+// or when a room comes back into service. Its number has 15 bits, and wraps round.
 pub const era_count = 1 << 15
 
 pub type Era = Int where 0 <= it < era_count
