@@ -1,7 +1,7 @@
 // Generated mishaps, and a trial that plays them while it keeps track of what's true of the ring.
 
 import ../simulator { Cable, Health, Noise }
-import ../smoke_loop { Status, slots_per_hour }
+import ../smoke_loop { Status, max_mode_slots, slots_per_hour }
 import ../wire { Address, DetectorCount, Stretch }
 import ./rig { Rig }
 
@@ -34,6 +34,20 @@ pub type Event =
 
 // Each event is followed by a pause, which may be too short for the driver to catch up.
 pub type History = List<(Event, Pause)> where it.size <= 24
+
+// Short enough to run out during a history.
+pub type ShortTime = Int where 1 <= it <= 120
+
+// What the crew does among the mishaps. With no time, a mode is asked for a day.
+pub type Job =
+  | take_out(Address, ShortTime?)
+  | walk_test(Address, ShortTime?)
+  | put_back(Address)
+  | fill_with_smoke(Address)
+  | air(Address)
+  | mishap(Event)
+
+pub type Shift = List<(Job, Pause)> where it.size <= 24
 
 pub data Room { health: Health = :working, dust: u8 = 0, smoke: u8 = 0 }
 
@@ -103,6 +117,21 @@ pub fn Trial.apply(edit self, event: Event) {
     :wait(passes) => @run(passes * 2 * @size)
     :retest => @rig.driver.retest_shorts()
     :reset => @rig.driver.reset_alarms()
+  }
+}
+
+pub fn Trial.work(edit self, job: Job) {
+  match job {
+    :take_out(address, time) => {
+      @rig.driver.take_out_of_service(@room_at(address), time else max_mode_slots)
+    }
+    :walk_test(address, time) => {
+      @rig.driver.put_under_test(@room_at(address), time else max_mode_slots)
+    }
+    :put_back(address) => @rig.driver.put_back(@room_at(address))
+    :fill_with_smoke(address) => @apply(:smoke(address, 90))
+    :air(address) => @apply(:smoke(address, 0))
+    :mishap(event) => @apply(event)
   }
 }
 
