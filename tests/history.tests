@@ -36,7 +36,9 @@ pub type Event =
 pub type History = List<(Event, Pause)> where it.size <= 24
 
 // Short enough to run out during a history.
-pub type ShortTime = Int where 1 <= it <= 120
+pub type ShortTime = Int where 1 <= it <= max_short_time
+
+const max_short_time = 120
 
 // What the crew does among the mishaps. With no time, a mode is asked for a day.
 pub type Job =
@@ -118,6 +120,16 @@ pub fn Trial.apply(edit self, event: Event) {
     :retest => @rig.driver.retest_shorts()
     :reset => @rig.driver.reset_alarms()
   }
+}
+
+// Works through a shift, and then runs until the only modes that are left were asked for a day.
+pub fn Trial.work_shift(edit self, shift: Shift) {
+  for (job, pause) in shift {
+    @work(job)
+    @run(pause)
+  }
+
+  while @rig.driver.statuses().any(status => 0 < status.slots_left <= max_short_time) { @run(1) }
 }
 
 pub fn Trial.work(edit self, job: Job) {

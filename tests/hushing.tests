@@ -3,6 +3,7 @@
 
 import ../simulator { Cable, Noise }
 import ../smoke_loop { alarm_slots }
+import ../wire
 import ./rig { Rig }
 
 // The largest ring, with its first hundred rooms out of service and full of smoke.
@@ -101,4 +102,15 @@ test "a room that comes back while its requests are lost is heard at the first t
 
   rig.run(alarm_slots)
   expect rig.alarms() == [1]
+}
+
+test "a room is heard in every new test of it, as the eras' numbers wrap round" {
+  var rig = Rig.running(20)
+  rig.ring.set_smoke(7, 40)
+  for _ in 0..wire.era_count + 2 {
+    rig.driver.put_under_test(7, 100)
+    rig.run(alarm_slots)
+    expect rig.driver.status(7).mode == :under_test(:passed) and not rig.ring.is_calling(7)
+    rig.driver.put_back(7)
+  }
 }

@@ -3,7 +3,7 @@
 import ../cable { Fault }
 import ../simulator { Cable, Health }
 import ../wire { DetectorCount, Stretch }
-import ./history { History, Pause, ShortPeriod, SmallSize, Trial }
+import ./history { History, Pause, Shift, ShortPeriod, SmallSize, Trial }
 import ./rig { Rig }
 
 // For the tests that try every stretch.
@@ -27,7 +27,7 @@ fn Trial.expect_to_catch_up(edit self) {
     expect (status.contact == :answering) == @can_answer(room)
     expect status.is_stuck_calling == (@rooms[room].health == :babbling and @can_answer(room))
     if @can_answer(room) and @rooms[room].haze() >= 40 + status.correction {
-      expect status.is_in_alarm
+      expect status.is_in_alarm or (status.mode != :in_service and status.is_smoke_held_back)
     }
   }
 
@@ -76,6 +76,17 @@ test "it tells the truth on a ring of any size" (
   set_time_limit(120s)
   var trial = Trial(size, dust_period)
   trial.apply(:wait(1))
+  trial.expect_the_truth_after(history)
+}
+
+test "it tells the truth whatever modes the rooms are in" (
+  size: SmallSize,
+  dust_period: ShortPeriod?,
+  shift: Shift,
+  history: History,
+) {
+  var trial = Trial(size, dust_period)
+  trial.work_shift(shift)
   trial.expect_the_truth_after(history)
 }
 

@@ -1,9 +1,9 @@
 // Starts a fire at every moment of a generated history, and times how long its alarm takes.
 
 import ../simulator { Noise }
-import ../smoke_loop { alarm_slots }
+import ../smoke_loop { alarm_slots, max_mode_slots }
 import ../wire { Address, DetectorCount, Stretch }
-import ./history { Dust, History, ShortPeriod, SmallSize, Trial }
+import ./history { Dust, History, Shift, ShortPeriod, ShortTime, SmallSize, Trial }
 
 // Gives a room the least smoke that's a fire there.
 fn Trial.start_fire(edit self, room: Address) {
@@ -11,14 +11,20 @@ fn Trial.start_fire(edit self, room: Address) {
   @apply(:smoke(room, u8(max(smoke, 0))))
 }
 
+// Whether a room's fire has been latched, or has passed its test.
+fn Trial.has_seen_fire(self, room: Address) -> Bool {
+  status = @rig.driver.status(room)
+  if status.mode is :under_test(outcome) { outcome == :passed } else { status.is_in_alarm }
+}
+
 // Tries a fire on a copy of the trial. It's timed for as long as its detector has power, and each
 // other detector that calls meanwhile adds 4 slots, whether it's stuck or has a fire.
 fn Trial.expect_fire_to_be_heard(self, room: Address) {
-  if not @can_pulse(room) or @rig.driver.status(room).is_in_alarm { return }
+  if not @can_pulse(room) or @has_seen_fire(room) { return }
   var trial = copy self, rivals = List<Int>(), slots = 0
   trial.rig.ring.disturb(Noise {})
   trial.start_fire(room)
-  while trial.rig.ring.has_power(room) and not trial.rig.driver.status(room).is_in_alarm {
+  while trial.rig.ring.has_power(room) and not trial.has_seen_fire(room) {
     for other in 1..=@size {
       if other != room and trial.rig.ring.is_calling(other) { rivals.push_unique(other) }
     }
@@ -101,6 +107,86 @@ test "once any history has died down, no other detector delays a fire" (
   trial.start_fire(room)
   trial.run(alarm_slots)
   if trial.can_answer(room) { expect trial.rig.driver.status(room).is_in_alarm }
+}
+
+// Tries a fire as the room is put back, if it isn't in service, and then as it's put under test.
+fn Trial.expect_fire_and_test_to_be_heard(self, room: Address) {
+  var back = copy self, tested = copy self
+  mode = @rig.driver.status(room).mode
+  if mode != :in_service { back.rig.driver.put_back(room) }
+  back.expect_fire_to_be_heard(room)
+  if mode == :under_test(:passed) { tested.rig.driver.put_back(room) }
+  tested.rig.driver.put_under_test(room, max_mode_slots)
+  tested.expect_fire_to_be_heard(room)
+}
+
+fn Trial.work_with_fires(edit self, shift: Shift, rooms: [Address]) {
+  for (job, pause) in shift {
+    @work(job)
+    for _ in 0..pause {
+      for room in rooms { @expect_fire_and_test_to_be_heard(@room_at(room)) }
+      @rig.run(1)
+    }
+  }
+}
+
+test "at any moment of a shift, in any room, a fire or a test is seen in time" (
+  size: SmallSize,
+  dust_period: ShortPeriod?,
+  shift: Shift,
+) {
+  set_time_limit(120s)
+  var trial = Trial(size, dust_period)
+  trial.work_with_fires(shift, List.filled_by(size, index => index + 1))
+}
+
+// The room starts out hushed, and polling alone would take too long to find its fire.
+test "on a ring of any size, a room that was smoky and out of service is heard in time" (
+  size: DetectorCount,
+  address: Address,
+  time: ShortTime,
+  shift: Shift,
+) {
+  set_time_limit(120s)
+  var trial = Trial(size)
+  trial.rig.settle()
+  trial.work(:take_out(address, time))
+  trial.work(:fill_with_smoke(address))
+  trial.work_with_fires(shift, [address])
+}
+
+test "after any shift, smoky rooms in either mode soon stop calling, and then slow no fire" (
+  size: DetectorCount,
+  are_tested: [Bool; 3],
+  shift: Shift,
+  address: Address,
+) {
+  set_time_limit(120s)
+  var trial = Trial(size)
+  trial.rig.settle()
+  fire = trial.room_at(address)
+  others = List.filled_by(size, index => index + 1).filter(room => room != fire)
+  for room in others {
+    trial.work(if are_tested[room % 3] { :walk_test(room, none) } else { :take_out(room, none) })
+    trial.work(:fill_with_smoke(room))
+  }
+
+  trial.work_shift(shift)
+  for room in 1..=size {
+    if trial.rooms[room].health == :babbling { trial.apply(:health(room, :working)) }
+  }
+
+  trial.apply(:retest)
+  trial.work(:put_back(fire))
+  trial.rig.run(16 * (size + 2))
+  for _ in 0..20 {
+    expect others.all(room => not trial.rig.ring.is_calling(room))
+    trial.rig.run(1)
+  }
+
+  trial.start_fire(fire)
+  trial.run(alarm_slots)
+  if trial.can_answer(fire) { expect trial.rig.driver.status(fire).is_in_alarm }
 }
 
 // What happens before one slot. Moving the ring's only break costs no detector its power, so it
