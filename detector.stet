@@ -80,8 +80,8 @@ pub fn Detector.can_be_hushed(self, slot: Size) -> Bool {
 pub fn Detector.record_reading(edit self, reading: u8, slot: Size, timing: Timing) {
   claim @has_recorded(old self, reading, slot, timing)
 
-  // No amount of dust hides a fire.
-  claim if reading >= 85 { @is_in_alarm }
+  // No amount of dust hides a fire in a room that's in service.
+  claim if reading >= 85 and slot > @booking.ends { @is_in_alarm }
 
   // This slot hasn't finished, so a mode that ends with it still covers the reading.
   slots_run = slot - 1
@@ -95,7 +95,7 @@ pub fn Detector.record_reading(edit self, reading: u8, slot: Size, timing: Timin
     @is_in_alarm = true
   }
 
-  @track_dust(reading, slot, timing.dust_period, may_grow: is_in_service and not @is_in_alarm)
+  @track_dust(reading, slot, timing.dust_period, is_in_service)
 }
 
 // Takes note of who was calling as this detector answered a request.
@@ -135,6 +135,8 @@ pub fn Detector.reset_alarm(edit self) {
 }
 
 pub fn Detector.start_mode(edit self, mode: Mode, slots: ModeSlots, slot: Size) {
+  proved require mode is :out_of_service | :under_test(:waiting)
+
   @booking.start(mode, slots, slot)
   @high_since = none
 }
@@ -146,10 +148,10 @@ fn Detector.track_dust(
   reading: u8,
   slot: Size,
   dust_period: DustPeriod,
-  may_grow: Bool,
+  is_in_service: Bool,
 ) {
   excess = Int(reading) - clean_reading - @correction
-  if excess <= 0 or not may_grow {
+  if excess <= 0 or @is_in_alarm or not is_in_service {
     @high_since = none
 
     // Even a fall is one step at a time, so that one stray reading can't undo days of tracking.
@@ -177,15 +179,33 @@ pub spec fn Detector.has_recorded(
   timing: Timing,
 ) -> Bool {
   @last_answer_slot == slot
-    and @is_in_alarm == (before.is_in_alarm or reading >= 65 + before.correction)
+    and @has_smoke == (reading >= 65 + before.correction)
+    and @is_in_alarm == (before.is_in_alarm or (@has_smoke and not before.is_held_in(slot)))
+    and @has_followed_test(before, slot)
     and @correction <= 20
     and @has_followed_dust(before, reading, slot, timing)
     and @is_falling == (@correction > 0 and reading < 25 + @correction)
     and @needs_service == (@correction == 20 or (before.needs_service and @correction > 10))
 }
 
+// Whether it's out of service or under test during the slot with this number. The first is 1.
+spec fn Detector.is_held_in(self, slot: Int) -> Bool {
+  @booking.mode != :in_service and slot <= @booking.ends
+}
+
+// A fire's reading passes the test that it's taken in, and clears any notice.
+spec fn Detector.has_followed_test(self, before: Detector, slot: Int) -> Bool {
+  if @has_smoke and before.is_held_in(slot) and before.booking.mode is :under_test(_) {
+    @booking.mode == :under_test(:passed)
+      and @booking.ends == before.booking.ends
+      and not @booking.had_missed_test
+  } else {
+    @booking == before.booking
+  }
+}
+
 // A correction grows by one when a whole dust period of higher readings ends, and then a new period
-// starts. An alarm, a silence or any other reading ends a period early.
+// starts. An alarm, a mode, a silence or any other reading ends a period early.
 pub spec fn Detector.has_followed_dust(
   self,
   before: Detector,
@@ -193,7 +213,7 @@ pub spec fn Detector.has_followed_dust(
   slot: Int,
   timing: Timing,
 ) -> Bool {
-  is_high = reading > 25 + before.correction and not @is_in_alarm
+  is_high = reading > 25 + before.correction and not @is_in_alarm and not before.is_held_in(slot)
   follows_on = before.last_answer_slot is some(last) and slot - last <= timing.silence_limit
   start = if follows_on { before.high_since else slot } else { slot }
   if not is_high {

@@ -19,8 +19,10 @@ pub type Booking {
   // The mode is over once this many slots have run.
   pub readonly ends: Int = 0,
   // A test before this mode ended without a pass, and there's been no pass since.
-  had_missed_test: Bool = false,
+  pub readonly had_missed_test: Bool = false,
 } where ends >= 0
+  claim if @mode == :in_service { @ends == 0 }
+  claim if @mode == :under_test(:passed) { not @had_missed_test }
 
 pub fn Booking.new() -> Booking { Booking {} }
 
@@ -37,6 +39,8 @@ pub fn Booking.has_missed_test(self, now: Size) -> Bool {
 
 // A test that's running is only given the new time. Any other mode ends here.
 pub fn Booking.start(edit self, mode: Mode, slots: ModeSlots, now: Size) {
+  proved require mode is :out_of_service | :under_test(:waiting)
+
   is_same_test = mode is :under_test(_) and @mode_at(now) is :under_test(_)
   if not is_same_test {
     if @mode == :under_test(:waiting) { @had_missed_test = true }

@@ -1,26 +1,41 @@
 // Laws about several calls. This file is only here for its proofs, and can't be imported.
 
 import ./cable { Fault, Finding }
-import ./smoke_loop { Driver, caller_of, line_shows_fire }
+import ./smoke_loop { Driver, Status, caller_of, line_shows_fire }
 import ./wire { Address, DetectorCount, End, Line, Request, Stretch }
 
 // Whatever the driver is doing, and whatever the other end meets, a fire is latched in five slots,
-// plus four for each other detector that calls. Those may call as they like, hushed or not.
+// plus four for each other detector that calls. Those may call as they like, hushed or not, and be
+// in any mode. In a room that's under test for longer than that, the test is passed instead.
 pub fn fire_is_latched_in_time(edit driver: Driver, end: End, address: Address, rivals: [Address]) {
   require address <= driver.size
   proved require driver.is_powering(end)
 
   spec size = (old driver).size
   spec correction = (old driver).status(address).correction
+  spec first = (old driver).status(address)
+  spec is_test = first.mode is :under_test(_) and first.slots_left > 5 + 4 * rivals.size
   claim if line_shows_fire(size, end, address, correction) and hears_only(end, address, rivals) {
-    driver.status(address).is_in_alarm
+    (if first.mode == :in_service { driver.status(address).is_in_alarm })
+      and if is_test { driver.status(address).mode == :under_test(:passed) }
   }
 
   limit = 5 + 4 * rivals.size
   for passed in 0..limit {
+    invariant if first.mode == :in_service { driver.status(address).mode == :in_service }
+    invariant if is_test {
+      driver.status(address).mode is :under_test(_)
+        and driver.status(address).slots_left == first.slots_left - passed
+    }
+
     invariant if line_shows_fire(size, end, address, correction)
-        and hears_only(end, address, rivals) {
-      driver.status(address).is_in_alarm
+        and hears_only(end, address, rivals)
+        and (first.mode == :in_service or is_test) {
+      (if is_test {
+        driver.status(address).mode == :under_test(:passed)
+      } else {
+        driver.status(address).is_in_alarm
+      })
         or (driver.is_powering(end)
           and driver.status(address).correction == correction
           and driver.slots_until_asked(end, address)
@@ -95,6 +110,72 @@ pub fn dust_period_starts_again(edit driver: Driver, address: Address, slots: Si
     }
 
     driver.step()
+  }
+}
+
+// A mode lasts for just the time that it has left, whatever the line does. No alarm starts or ends
+// in that time, and the correction can't grow until a whole dust period after it.
+pub fn a_mode_lasts_as_long_as_was_asked(edit driver: Driver, address: Address, slots: Size) {
+  require address <= driver.size
+  proved require driver.status(address).mode != :in_service
+
+  spec start = (old driver).slot
+  spec first = (old driver).status(address)
+  claim (driver.status(address).mode == :in_service) == (slots >= first.slots_left)
+  claim if slots <= first.slots_left { driver.status(address).is_in_alarm == first.is_in_alarm }
+  claim if slots <= first.slots_left + driver.dust_period {
+    driver.status(address).correction <= first.correction
+  }
+
+  for passed in 0..slots {
+    invariant driver.slot == start + passed and address <= driver.size
+    invariant driver.status(address).slots_left == max(first.slots_left - passed, 0)
+    invariant if passed <= first.slots_left {
+      driver.status(address).is_in_alarm == first.is_in_alarm
+    }
+
+    invariant if driver.high_since(address) is some(since) { since > start + first.slots_left }
+    invariant if passed <= first.slots_left + driver.dust_period {
+      driver.status(address).correction <= first.correction
+    }
+
+    driver.step()
+  }
+}
+
+// Nothing but a test that's waiting changes a room's notice. A pass clears it, and with no reading
+// of a fire from that room, the test isn't passed, and leaves a notice when its time is up.
+pub fn only_smoke_passes_a_test(edit driver: Driver, address: Address, slots: Size) {
+  require address <= driver.size
+
+  spec first = (old driver).status(address)
+  claim has_fair_outcome(first, driver.status(address), has_shown_smoke(address))
+
+  for _ in 0..slots {
+    invariant address <= driver.size
+      and has_fair_outcome(first, driver.status(address), has_shown_smoke(address))
+
+    driver.step()
+  }
+}
+
+spec fn has_fair_outcome(first: Status, last: Status, had_smoke: Bool) -> Bool {
+  if first.mode != :under_test(:waiting) {
+    return last.has_missed_test == first.has_missed_test
+      and (last.mode == first.mode or last.mode == :in_service)
+  }
+
+  match last.mode {
+    :under_test(:waiting) => last.has_missed_test == first.has_missed_test
+    :under_test(:passed) => not last.has_missed_test and had_smoke
+    :in_service => last.has_missed_test or had_smoke
+    :out_of_service => false
+  }
+}
+
+spec fn has_shown_smoke(address: Address) -> Bool {
+  any Line.exchange(_, _) returned currents {
+    wire.reading_in(currents.pulses(), address) is some(reading) and reading >= 65
   }
 }
 

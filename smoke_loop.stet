@@ -81,15 +81,34 @@ pub type Driver {
   first_callers: [Address; 2],
 } where sweeps[0].size == size and sweeps[1].size == size and (call?.from else 0) <= size
   claim every hush in @hushes {
-    if hush is some(address) { @detectors[address].is_in_alarm }
+    if hush is some(address) { @was_hushed[address] }
+  }
+
+  claim every address in 0..=wire.max_detectors {
+    if @was_hushed[address] {
+      (@hushes[0] is not none or @hushes[1] is not none)
+        and (@slot >= @next_review or @detectors[address].can_be_hushed(@slot))
+    }
   }
 
   claim every known in @detectors { (known.last_answer_slot else 0) <= @slot }
+  claim every known in @detectors {
+    if known.booking.ends > @slot {
+      known.booking.ends >= @next_review and known.high_since is none
+    }
+  }
 
   // Only a reset ends an alarm.
   claim every pub method except [reset_alarms] {
     @size == old @size and every address in 1..=@size {
       if (old self).status(address).is_in_alarm { @status(address).is_in_alarm }
+    }
+  }
+
+  // A mode only starts, or changes its time, when that's asked for.
+  claim every pub method except [take_out_of_service, put_under_test, put_back] {
+    every address in 1..=@size {
+      @detectors[address].booking.ends == (old @detectors)[address].booking.ends
     }
   }
 
@@ -131,9 +150,20 @@ pub fn Driver.step(edit self) uses wire.Line {
       and request.call_level <= 65 + @status(request.to).correction
   }
 
-  // Only a reset ends an era, and it can tell whether that era had a hush.
-  claim @era == old @era and every end: End {
+  // A step ends an era just when a detector that was hushed in it has to be heard. Until then, no
+  // hush is forgotten.
+  claim @era == (old self).next_era()
+  claim (old self).must_end_hushes() or every end: End {
     if (old @hushes)[Int(end)] is not none { @hushes[Int(end)] is not none }
+  }
+
+  claim (old self).must_end_hushes() or every address: Address {
+    if (old @was_hushed)[address] { @was_hushed[address] }
+  }
+
+  // A caller whose fire is latched, or whose alarm is held back with no test waiting, is hushed.
+  claim if old @call is some(call) and not @needs_hearing(call.from) {
+    @hushes[Int(call.end)] == call.from
   }
 
   // A caller that's heard in a turn is asked in the next slot.
@@ -168,12 +198,13 @@ pub fn Driver.step(edit self) uses wire.Line {
     if (old self).is_powering(end) and stays_on(end) { @is_powering(end) }
   }
 
-  // A fire on the line gets a slot nearer to being latched. proved.stet adds those up.
+  // A fire on the line gets a slot nearer to being latched, or to passing its test. proved.stet
+  // adds those up.
   claim every end: End {
     every address in 1..=@size {
       if (old self).is_powering(end)
           and line_shows_fire(@size, end, address, (old self).status(address).correction) {
-        @status(address).is_in_alarm
+        not @is_waiting_for_fire(old self, address)
           or (@is_powering(end)
             and @status(address).correction == (old self).status(address).correction
             and @has_moved_up(old self, end, address))
@@ -190,9 +221,17 @@ pub fn Driver.step(edit self) uses wire.Line {
 
 // Clears every alarm. A detector that still has smoke raises its alarm again.
 pub fn Driver.reset_alarms(edit self) {
-  claim identical(self, Driver { ..old self, detectors: @detectors, hushes: @hushes, era: @era })
+  claim identical(self, Driver {
+    ..old self,
+    detectors: @detectors,
+    hushes: @hushes,
+    was_hushed: @was_hushed,
+    era: @era,
+  })
+
   claim every address in 1..=@size { @detectors[address].is_reset_of((old @detectors)[address]) }
   claim every hush in @hushes { hush is none }
+  claim every was_hushed in @was_hushed { not was_hushed }
   claim @era == (old @era + Int(any hush in old @hushes { hush is not none })) % 32_768
 
   @end_hushes()
@@ -213,6 +252,13 @@ pub fn Driver.retest_shorts(edit self) {
 pub fn Driver.take_out_of_service(edit self, address: Address, slots: Int) fails TimeRefused {
   require address <= @size
 
+  claim fails == not (1 <= slots <= 8_640_000)
+  claim if fails {
+    identical(self, old self)
+  } else {
+    @has_changed_mode(old self, address, :out_of_service, slots)
+  }
+
   @start_mode(address, :out_of_service, slots)
 }
 
@@ -221,12 +267,24 @@ pub fn Driver.take_out_of_service(edit self, address: Address, slots: Int) fails
 pub fn Driver.put_under_test(edit self, address: Address, slots: Int) fails TimeRefused {
   require address <= @size
 
+  spec current = (old self).status(address).mode
+  spec wanted = if current is :under_test(_) { current } else { Mode.under_test(:waiting) }
+  claim fails == not (1 <= slots <= 8_640_000)
+  claim if fails {
+    identical(self, old self)
+  } else {
+    @has_changed_mode(old self, address, wanted, slots)
+  }
+
   @start_mode(address, :under_test(:waiting), slots)
 }
 
 // Puts a room back in service early. One that's already in service is left as it is.
 pub fn Driver.put_back(edit self, address: Address) {
   require address <= @size
+
+  claim @has_changed_mode(old self, address, :in_service, 0)
+  claim if (old self).status(address).mode == :in_service { @detectors == old @detectors }
 
   @detectors[address].end_mode(@slot)
   @next_review = @slot
@@ -250,6 +308,17 @@ pub fn Driver.status(self, address: Address) -> Status {
   claim if result.correction == 20 { result.needs_service }
   claim result.needs_service == record.needs_service
   claim result.is_stuck_calling == (record.false_calls == 3 and result.contact == :answering)
+  claim result.slots_left == max(record.booking.ends - @slot, 0)
+  claim (result.mode == :in_service) == (result.slots_left == 0)
+  claim if result.slots_left > 0 { result.mode == record.booking.mode }
+  claim result.has_missed_test
+    == (record.booking.had_missed_test
+      or (record.booking.mode == :under_test(:waiting) and result.slots_left == 0))
+  claim result.is_smoke_held_back
+    == (result.mode != :in_service
+      and result.contact == :answering
+      and not result.is_in_alarm
+      and record.has_smoke)
 
   known = @detectors[address]
   is_answering = known.is_answering(@slot, @timing())
@@ -319,6 +388,8 @@ fn Driver.timing(self) -> Timing {
 }
 
 fn Driver.start_mode(edit self, address: Address, wanted: Mode, slots: Int) {
+  proved require wanted is :out_of_service | :under_test(:waiting)
+
   time = ModeSlots.of(slots) else fail TimeRefused { slots }
   @detectors[address].start_mode(wanted, time, @slot)
   @next_review = @slot
@@ -327,8 +398,17 @@ fn Driver.start_mode(edit self, address: Address, wanted: Mode, slots: Int) {
 // Ends the hushes if a detector that has one has to be heard again. They all have to end, since
 // there's no time to tell a whole floor one by one. Those that needn't be heard are hushed again.
 fn Driver.review_hushes(edit self) {
+  claim @next_review > @slot and @era == (old self).next_era()
+  claim if (old self).must_end_hushes() {
+    @hushes[0] is none and @hushes[1] is none
+  } else {
+    @hushes == old @hushes and @was_hushed == old @was_hushed
+  }
+
   var must_end = false, next = Int.max_value()
   for address, known in @detectors {
+    invariant must_end == any done in 0..address { @was_hushed[done] and @needs_hearing(done) }
+
     if @was_hushed[address] and not known.can_be_hushed(@slot) { must_end = true }
     if known.booking.ends > @slot { next = min(next, known.booking.ends) }
   }
@@ -520,6 +600,58 @@ pub spec fn Driver.is_powering(self, end: End) -> Bool { @sweeps[Int(end)].expec
 
 pub spec fn Driver.high_since(self, address: Address) -> Size? { @detectors[address].high_since }
 
+// One room has a new mode and time, and a notice if that ended a test that was waiting. No alarm,
+// correction or other room has changed.
+spec fn Driver.has_changed_mode(
+  self,
+  earlier: Driver,
+  address: Address,
+  mode: Mode,
+  slots: Int,
+) -> Bool {
+  before = earlier.status(address)
+  after = @status(address)
+  identical(self, Driver { ..earlier, detectors: @detectors, next_review: @next_review })
+    and (every other: Address {
+      other == address or @detectors[other] == earlier.detectors[other]
+    })
+    and after.slots_left == slots
+    and after == Status {
+      ..before,
+      mode,
+      slots_left: after.slots_left,
+      is_smoke_held_back: after.is_smoke_held_back,
+      has_missed_test: before.has_missed_test
+        or (before.mode == :under_test(:waiting) and mode != before.mode),
+    }
+    and @detectors[address].has_smoke == earlier.detectors[address].has_smoke
+}
+
+// A fire here would raise a new alarm, or pass a test.
+spec fn Driver.needs_hearing(self, address: Int) -> Bool {
+  known = @detectors[address]
+  if @slot < known.booking.ends {
+    known.booking.mode == :under_test(:waiting)
+  } else {
+    not known.is_in_alarm
+  }
+}
+
+spec fn Driver.must_end_hushes(self) -> Bool {
+  any address in 0..=wire.max_detectors { @was_hushed[address] and @needs_hearing(address) }
+}
+
+spec fn Driver.next_era(self) -> Int { (@era + Int(@must_end_hushes())) % 32_768 }
+
+// The room had to be heard before this step, and still has no alarm or pass to show for it.
+spec fn Driver.is_waiting_for_fire(self, earlier: Driver, address: Address) -> Bool {
+  match earlier.status(address).mode {
+    :in_service => not @status(address).is_in_alarm
+    :under_test(:waiting) => @detectors[address].booking.mode != :under_test(:passed)
+    :under_test(:passed) | :out_of_service => false
+  }
+}
+
 // The stretch that's this many detectors from an end.
 spec fn Driver.stretch_from(self, end: End, depth: Int) -> Int {
   if end == :a { depth } else { @size - depth }
@@ -633,15 +765,15 @@ spec fn stretch_beyond(end: End, address: Int) -> Int {
   if end == :a { address } else { address - 1 }
 }
 
-// A request never keeps a new fire from calling, and never powers a stretch that its end has
-// blamed.
+// A request never keeps a new fire or a test from calling, and never powers a stretch that its end
+// has blamed.
 spec fn Driver.may_send(self, end: End, request: Request) -> Bool {
   request.to <= @size
     and request.call_level
       == 65 + @status(request.to).correction - Int(@detectors[request.to].is_falling)
-    and request.hush == @hushes[Int(end)]
-    and request.era == @era
-    and (if request.hush is some(address) { @detectors[address].is_in_alarm })
+    and (if @must_end_hushes() { request.hush is none } else { request.hush == @hushes[Int(end)] })
+    and request.era == @next_era()
+    and (if request.hush is some(address) { @was_hushed[address] and not @needs_hearing(address) })
     and if request.closes_switch and @sweeps[Int(end)].short is some(depth) {
       stretch_beyond(end, request.to) != @stretch_from(end, depth)
     }
