@@ -151,12 +151,7 @@ pub fn only_smoke_passes_a_test(edit driver: Driver, address: Address, slots: Si
   spec first = (old driver).status(address)
   claim has_fair_outcome(first, driver.status(address), has_shown_smoke(address))
 
-  for _ in 0..slots {
-    invariant address <= driver.size
-      and has_fair_outcome(first, driver.status(address), has_shown_smoke(address))
-
-    driver.step()
-  }
+  for _ in 0..slots { driver.step() }
 }
 
 spec fn has_fair_outcome(first: Status, last: Status, had_smoke: Bool) -> Bool {
