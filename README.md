@@ -2,8 +2,9 @@
 
 A driver for a ring of up to 255 smoke detectors, and a simulated ring to run it on. It cuts out
 shorted cable, polls from both ends, and corrects for dust without hiding a slow fire. It tells a
-maintenance crew which room's detector needs cleaning and which stretch of cable has failed. Its
-protocol is its own, and it isn't certified for a real building.
+maintenance crew which room's detector needs cleaning and which stretch of cable has failed, and lets
+them take a room out of service or walk-test it. Its protocol is its own, and it isn't certified for
+a real building.
 
     end A --0-- [1] --1-- [2] --2-- … [n] --n-- end B
 
@@ -40,17 +41,65 @@ Answering: 101, 102, 103, 104
 |-|-|
 | `Driver(size, dust_period)` | Makes a driver. The period defaults to 360,000 slots, an hour at 10 ms a slot. |
 | `step()` | Does one slot's work. Call it from a timer, since slots are the driver's only clock. |
-| `statuses()`, `status(address)` | Answering or unreachable, the alarm, the dust correction, the service notice, and whether it's stuck calling. |
+| `statuses()`, `status(address)` | Answering or unreachable, the alarm, the dust correction, the service notice, and whether it's stuck calling. Also its `mode` and `slots_left`, `is_smoke_held_back`, and `has_missed_test` for a test that wasn't passed. |
 | `has_alarm()` | Whether any alarm is latched. |
 | `cable_condition()` | Sound, faulty or still being checked, with the first fault from each end, and any short that's cut out. It's `:tripped` in place of sound while a trip is remembered. |
 | `has_unlocated_short()` | Whether a breaker has tripped since the last retest, with no stretch reported as shorted. |
 | `reset_alarms()` | Clears every alarm. A detector that still has smoke raises its own again. |
 | `retest_shorts()` | Tries shorted stretches again after a repair, and forgets past trips. A mended break needs no call. |
+| `take_out_of_service(address, slots)` | Holds back a room's alarm for 1 to 8,640,000 slots, which is a day. Any other time fails with `TimeRefused`, and changes nothing. |
+| `put_under_test(address, slots)` | The same, and a reading that would be a fire passes the test. |
+| `put_back(address)` | Ends either mode early. |
 
 To drive other hardware, provide the `Line` port in wire.stet, which also describes the frames.
 demo/main.stet plays a bad day on a hotel floor. Build it with `stet build demo/main.stet -o tmp/demo`.
 bench/main.stet times a day of slots on 255 detectors: about 20 ns a slot for the driver, and 1 µs
 with the simulator.
+
+## Building work and walk tests
+**Warning: in either mode, a real fire in that room is held back too.** It shows as `Smoke, alarm held
+back`, but raises no alarm until the room is back in service. Have someone watch the room, and ask
+for no more time than the job needs.
+
+```stet
+import hotel/smoke_loop { Driver, slots_per_hour, slots_per_minute }
+import hotel/smoke_loop/report
+import hotel/smoke_loop/simulator { Ring }
+import hotel/smoke_loop/wire { Line }
+
+fn main() {
+  rooms: List<Text> = ["101", "102", "103", "104"]
+  var driver = Driver(rooms.size), ring = Ring(rooms.size)
+  driver.take_out_of_service(3, slots_per_hour)
+  for address in [1, 2, 4] { driver.put_under_test(address, 5 * slots_per_minute) }
+  ring.set_smoke(3, 90)  // The builders start sanding.
+  ring.set_smoke(1, 40)  // The crew gives 101 a puff of test smoke.
+  with Line = edit ring {
+    for _ in 0..100 { driver.step() }
+  }
+
+  driver.put_back(4)
+  Console.print(report.for_crew(driver, rooms))
+}
+```
+```text
+Smoke, alarm held back: 101, 103
+Cable: sound
+Out of service: 103 (60 min)
+Under test: 101 (passed, 5 min), 102 (waiting, 5 min)
+Test not passed: 104
+Answering: 101, 102, 103, 104
+```
+
+- A room comes back by itself when its time is up, even if it's unreachable. Only a reading after that
+  can raise an alarm, and a fire that's still burning is latched within the usual limit.
+- Asking again for the same mode replaces the time left, and asking for the other ends the first.
+  Resets, retests and cable faults change neither. The report rounds the time up to minutes.
+- An alarm that's already latched stays until it's reset. The detector is still polled, listed and
+  named if it's stuck. Its correction can fall but not grow, and its dust period starts again when
+  it's back.
+- A room that passes stays under test, so that the smoke can clear. A test that ends in any way
+  without a pass leaves `Test not passed`, which only a later pass clears.
 
 ## How it works
 - **Shorts.** A short trips the breakers, and every switch that loses power falls open. Each end
@@ -63,10 +112,16 @@ with the simulator.
   alarm is latched within 5 slots, plus at most 4 for each other detector that's calling, whether it
   has a fire or is stuck. Noise delays that, and after a trip a fire waits for power to get back to
   it: about 2 × size slots at worst, or twice that while others are calling.
-- **Resets.** A detector is hushed once its alarm is latched. Every request carries a count of
-  resets, so the first one that it hears after a reset lets it call again. The count has 15 bits: to
-  be fooled, a detector would have to keep its power and hear nothing through 32,768 rounds of alarm
-  and reset.
+- **Hushes.** A detector that calls is hushed if its alarm is latched, it's out of service or it has
+  passed its test, but never while a test of it is waiting. Every request carries the number of an
+  era, and the first one that a detector hears from a new era lets it call again. A new era starts
+  at a reset, and when a detector that was hushed comes back with no alarm or starts a test. The
+  number has 15 bits: to be fooled, a detector would have to keep its power and hear nothing through
+  32,768 eras, each with a hush in it.
+- **Smoky rooms.** One in either mode counts as a fire that's calling until it's hushed. That takes
+  at most 16 × (size + 2) slots from the start of its smoke, a new era, or a change in the cable or
+  its power. After that it slows nothing. Fires that are already latched also call again in a new
+  era, until they're hushed again.
 - **Dust.** Clean air reads 25, and a fire is 65 plus the detector's correction, whose cap is 20.
 
 ## Limits
@@ -87,25 +142,40 @@ These hold whatever the line does, unless they say otherwise.
 
 **Alarms**
 - Only a reset ends an alarm.
-- An alarm starts exactly when a detector is asked and its checked reading is 65 plus its correction
-  or more, so a reading of 85 is always a fire.
-- A fire is latched within 5 slots, plus 4 for each other detector that's heard calling, even one that
-  never stops. This assumes that an end stays on, hears that fire's call or one that the request put
-  ahead of it, and gets its answer when it asks. That a detector does call is only tested.
+- An alarm starts exactly when a detector that's in service is asked and its checked reading is 65
+  plus its correction or more, so there a reading of 85 is always a fire.
+- A fire in a room that's in service is latched within 5 slots, plus 4 for each other detector that's
+  heard calling, even one that never stops, and whatever mode any room is or was in. This assumes
+  that an end stays on, hears that fire's call or one that the request put ahead of it, and gets its
+  answer when it asks. That a detector does call is only tested.
 - The driver never tells a detector to call at more than its alarm level. An alarm level only falls
   once the detector has answered a request to call at the lower one.
-- It never hushes a detector whose alarm isn't latched. Every request carries the count of resets,
-  which moves on at each reset that follows a hush. That this ends the hush is only tested.
+- It never hushes a detector that's in service with no alarm, or whose test is waiting. Every request
+  carries the era, which moves on at each reset that follows a hush, and before the next request once
+  a detector that was hushed has to be heard. It moves on at no other time. That this ends the hush
+  is only tested.
 - An installed detector whose call is heard during a routine poll is asked in the next slot.
 - A detector is listed as stuck calling after three answers with a false call, and never while it's
   unreachable. The count only starts again when it answers and is plainly not calling, or when it's
   listened for twice and not heard.
 
+**Out of service and under test**
+- A time of 1 to 8,640,000 slots is always taken, and any other is refused and changes nothing. Asking
+  for a mode, or putting a room back, changes no alarm, no correction and no other room.
+- A room only leaves service when that's asked for, and unless it's asked again or put back, it comes
+  back after exactly that many slots. In that time no step starts or ends its alarm. Its correction
+  can't grow then, or for a whole dust period after.
+- A test is passed exactly by a reading, taken during it, that would be a fire. If the test lasts
+  longer than a fire's limit, that's seen within the limit, on the same assumptions.
+- A test that ends without a pass leaves a notice, and only a pass clears it.
+- Smoke is shown as held back exactly when the room is in either mode, answering and not in alarm, and
+  its last checked reading was at a fire's level.
+
 **Dust**
 - A correction never exceeds 20. A service notice starts at 20, and lasts until it's down to 10.
 - A correction grows by one only after a whole dust period in which its detector was listed as
-  answering, wasn't in alarm, and gave nothing but higher readings. Over any span of time, it gains
-  at most one for each period, plus one.
+  answering, was in service and not in alarm, and gave nothing but higher readings. Over any span of
+  time, it gains at most one for each period, plus one.
 - It does grow at the reading that ends such a period, and falls by one with each lower reading in a
   row from the second on.
 
@@ -128,8 +198,9 @@ These hold whatever the line does, unless they say otherwise.
 - Every installed detector is listed once. It's listed as answering exactly when its last checked
   answer came in the last 16 × (size + 2) slots.
 - The lists behind the crew's report have each fire, each detector to clean and each one that's stuck
-  exactly once, and every detector once as either answering or unreachable. Turning them into text is
-  only tested.
+  exactly once, and every detector once as either answering or unreachable. The same goes for each
+  room that's out of service, under test, holding back smoke or left with a test's notice. Turning
+  them into text, with the minutes left, is only tested.
 
 **The wire and the driver**
 - A pulse is a window that's 10 mA or more above the standing current.
@@ -144,10 +215,13 @@ These hold whatever the line does, unless they say otherwise.
 
 ## What's only tested
 Generated histories mix cable faults, failed and stuck detectors, smoke, dust, noise, resets and
-retests, on simulated rings of 1 to 255 detectors.
+retests, on simulated rings of 1 to 255 detectors. Some also put rooms in and out of both modes, and
+compare them with a plain model in every slot.
 - That a fire's call is heard, and the limits under Alarms in "How it works". The weakest possible
   fire is started at each moment of a history, and timed for as long as its detector has power. The
   delay after a trip or noise has only fixed tests.
+- That a room's call is heard again once it comes back or starts a test, and that smoky rooms in either
+  mode stop calling in time and aren't named as stuck.
 - That each end stops at its nearest fault, both halves get power, and every detector that can answer
   is polled.
 - That each correction ends up matching its dust, that every stuck detector that's answering is
