@@ -253,3 +253,7 @@ pub spec fn Detector.has_been_listened_for(self, before: Detector, is_heard: Boo
 pub spec fn Detector.is_reset_of(self, before: Detector) -> Bool {
   self == Detector { ..before, is_in_alarm: false }
 }
+
+pub spec fn Detector.has_only_changed_mode(self, before: Detector) -> Bool {
+  self == Detector { ..before, booking: @booking, high_since: @high_since }
+}

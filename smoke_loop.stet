@@ -600,8 +600,8 @@ pub spec fn Driver.is_powering(self, end: End) -> Bool { @sweeps[Int(end)].expec
 
 pub spec fn Driver.high_since(self, address: Address) -> Size? { @detectors[address].high_since }
 
-// One room has a new mode and time, and a notice if that ended a test that was waiting. No alarm,
-// correction or other room has changed.
+// One room has a new mode and time, and a notice if that ended a test that was waiting. Its dust
+// period is over, and no alarm, correction or other room has changed.
 spec fn Driver.has_changed_mode(
   self,
   earlier: Driver,
@@ -624,7 +624,8 @@ spec fn Driver.has_changed_mode(
       has_missed_test: before.has_missed_test
         or (before.mode == :under_test(:waiting) and mode != before.mode),
     }
-    and @detectors[address].has_smoke == earlier.detectors[address].has_smoke
+    and @detectors[address].has_only_changed_mode(earlier.detectors[address])
+    and if mode != :in_service or before.mode != :in_service { @high_since(address) is none }
 }
 
 // A fire here would raise a new alarm, or pass a test.
