@@ -1,7 +1,9 @@
 # Notes
 
 ## Open questions
-None.
+- May one room's return wake the fires that are already latched? The ticket only says that smoky
+  rooms in either mode may call again then. Today latched fires do too, as the last line below says,
+  so each can add its 4 slots to a new fire. Sparing them at a return would take a longer frame.
 
 ## Rules that must always hold
 1. An alarm stays on until someone resets it, whatever happens to the cable.
@@ -52,5 +54,5 @@ None.
   after the last one ended starts out waiting.
 - A room that's in alarm can be tested, and passes as any other does.
 - The last checked reading that shows smoke as held back may be from before the room's mode began.
-- Fires that are already latched call once more when a room that was hushed has to be heard again,
-  because it comes back with no alarm or starts a test. Each then counts as calling in rule 2.
+- When a room that was hushed comes back with no alarm or starts a test, fires that are already
+  latched call again until they're hushed. Each counts as calling in rule 2 meanwhile.
