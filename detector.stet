@@ -85,7 +85,7 @@ pub fn Detector.record_reading(edit self, reading: u8, slot: Size, timing: Timin
 
   // This slot hasn't finished, so a mode that ends with it still covers the reading.
   slots_run = slot - 1
-  is_in_service = @booking.mode_at(slots_run) == :in_service
+  is_in_service = @booking.is_over(slots_run)
   if not @is_answering(slot, timing) { @high_since = none }
   @last_answer_slot = slot
   @has_smoke = reading >= @alarm_level()
@@ -189,9 +189,7 @@ pub spec fn Detector.has_recorded(
 }
 
 // Whether it's out of service or under test during the slot with this number. The first is 1.
-spec fn Detector.is_held_in(self, slot: Int) -> Bool {
-  @booking.mode != :in_service and slot <= @booking.ends
-}
+spec fn Detector.is_held_in(self, slot: Int) -> Bool { slot <= @booking.ends }
 
 // A fire's reading passes the test that it's taken in, and clears any notice.
 spec fn Detector.has_followed_test(self, before: Detector, slot: Int) -> Bool {

@@ -26,15 +26,17 @@ pub type Booking {
 
 pub fn Booking.new() -> Booking { Booking {} }
 
+pub fn Booking.is_over(self, now: Int) -> Bool { now >= @ends }
+
 pub fn Booking.mode_at(self, now: Int) -> Mode {
-  if now < @ends { @mode } else { :in_service }
+  if @is_over(now) { :in_service } else { @mode }
 }
 
 pub fn Booking.slots_left(self, now: Size) -> Int { max(@ends - now, 0) }
 
 // Whether a test has ended without a pass, and there's been no pass since.
 pub fn Booking.has_missed_test(self, now: Size) -> Bool {
-  @had_missed_test or (@mode == :under_test(:waiting) and now >= @ends)
+  @had_missed_test or (@mode == :under_test(:waiting) and @is_over(now))
 }
 
 // A test that's running is only given the new time. Any other mode ends here.
