@@ -1,12 +1,10 @@
 # Notes
 
 ## Open questions
-- May one room's return wake the fires that are already latched? The ticket only says that smoky
-  rooms in either mode may call again then. Today latched fires do too, as the last line below says,
-  so each can add its 4 slots to a new fire. Sparing them at a return would take a longer frame.
+None.
 
 ## Rules that must always hold
-1. An alarm stays on until someone resets it, whatever happens to the cable.
+1. An alarm only ends by a full reset or a reset of its own room, whatever happens to the cable.
 2. A fire in a room that's in service and that the driver can reach is latched within 5 slots, plus
    at most 8 for each detector that's stuck calling and 4 for each other fire that's calling. That's
    on any size of ring, after any reset, and whatever mode any room is or was in. A fire that was
@@ -23,10 +21,11 @@
     was asked, and the report names the room all that time.
 11. Neither mode ends a latched alarm or lets a correction grow.
 12. A smoky room in either mode counts as a fire that's calling for at most 16 × (size + 2) slots
-    after its smoke starts, a reset, a change in the cable or its power, or any room's change of mode
-    or return.
+    after its smoke starts, a reset of either kind, a change in the cable or its power, or any room's
+    change of mode or return.
 13. A test is passed only by a reading, taken during it, that would be a fire, and that's seen within
     a fire's limit. A test that ends without a pass leaves a notice, which only a later pass clears.
+14. Resetting one room never ends another room's alarm.
 
 ## Other rules
 - A stretch is blamed for a short only when powering it has tripped that end alone, twice running.
@@ -36,7 +35,7 @@
 - The line for a short that isn't located comes after any other cable lines.
 - A break is reported once two passes in a row stop there, and is taken back by itself when mended.
   One that comes and goes can be put on the wrong stretch until two later passes agree.
-- A reset clears every alarm, even of unreachable detectors.
+- A full reset clears every alarm, even of unreachable detectors.
 - A correction grows by one after a whole dust period of higher readings, and never during an alarm.
   The period starts at the first such reading, and starts again if the detector becomes unreachable,
   or comes back from either mode.
@@ -54,5 +53,6 @@
   after the last one ended starts out waiting.
 - A room that's in alarm can be tested, and passes as any other does.
 - The last checked reading that shows smoke as held back may be from before the room's mode began.
-- When a room that was hushed comes back with no alarm or starts a test, fires that are already
-  latched call again until they're hushed. Each counts as calling in rule 2 meanwhile.
+- When a room that was hushed comes back with no alarm, starts a test, or has its own alarm reset
+  while it's in service, fires that are already latched call again until they're hushed. Each counts
+  as calling in rule 2 meanwhile.
