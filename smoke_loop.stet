@@ -74,7 +74,8 @@ pub type Driver {
   era: Era = 0,
   // Which detectors have been hushed in this era, by address.
   was_hushed: [Bool; wire.max_detectors + 1] = [false; wire.max_detectors + 1],
-  // No room changes its mode until this many slots have run, so the hushes needn't be looked at.
+  // The hushes needn't be looked at until this many slots have run. That's when a mode runs out, or
+  // at once after a room's mode is changed or its own alarm is reset.
   next_review: Int = 0,
   // Whose call wins in each end's next turn. The last one that was heard goes to the back, so none
   // is heard twice while another waits.
@@ -98,8 +99,8 @@ pub type Driver {
     }
   }
 
-  // Only a reset ends an alarm.
-  claim every pub method except [reset_alarms] {
+  // Only a reset ends an alarm. `reset_alarm` claims that it ends no other room's.
+  claim every pub method except [reset_alarms, reset_alarm] {
     @size == old @size and every address in 1..=@size {
       if (old self).status(address).is_in_alarm { @status(address).is_in_alarm }
     }
@@ -236,6 +237,31 @@ pub fn Driver.reset_alarms(edit self) {
 
   @end_hushes()
   for edit known in @detectors { known.reset_alarm() }
+}
+
+// Clears one room's alarm, and leaves the others on. If the room still has smoke, it raises its
+// alarm again. One that isn't in alarm is left as it is.
+pub fn Driver.reset_alarm(edit self, address: Address) {
+  require address <= @size
+
+  claim identical(self, Driver { ..old self, detectors: @detectors, next_review: @next_review })
+  claim @detectors[address].is_reset_of((old @detectors)[address])
+  claim every other: Address {
+    other == address or @detectors[other] == (old @detectors)[other]
+  }
+
+  claim if not (old self).status(address).is_in_alarm { identical(self, old self) }
+
+  // The crew never loses sight of a fire, or of anything else, in a room that it hasn't checked.
+  claim every other in 1..=@size {
+    other == address or @status(other) == (old self).status(other)
+  }
+
+  if not @detectors[address].is_in_alarm { return }
+  @detectors[address].reset_alarm()
+
+  // It may have been hushed for that alarm, and its next fire has to be heard.
+  @next_review = @slot
 }
 
 // Tries the shorted stretches again and forgets past trips, for when the crew has mended a short.
