@@ -221,12 +221,13 @@ test "a break that moves just after a reset doesn't leave a detector hushed" {
 
 test "a fire is latched again after every reset, as the eras' numbers wrap round" {
   var rig = Rig.running(20)
+  is_full_reset = each(true, false)
   rig.ring.set_smoke(7, 40)
   for _ in 0..wire.era_count + 2 {
     _ = rig.slots_until_alarm(7, alarm_slots)
     rig.run(4)
     expect not rig.ring.is_calling(7)
-    rig.driver.reset_alarms()
+    if is_full_reset { rig.driver.reset_alarms() } else { rig.driver.reset_alarm(7) }
   }
 }
 

@@ -31,6 +31,7 @@ pub type Event =
   | wait(Passes)
   | retest
   | reset
+  | reset_room(Address)
 
 // Each event is followed by a pause, which may be too short for the driver to catch up.
 pub type History = List<(Event, Pause)> where it.size <= 24
@@ -119,6 +120,7 @@ pub fn Trial.apply(edit self, event: Event) {
     :wait(passes) => @run(passes * 2 * @size)
     :retest => @rig.driver.retest_shorts()
     :reset => @rig.driver.reset_alarms()
+    :reset_room(address) => @rig.driver.reset_alarm(@room_at(address))
   }
 }
 

@@ -91,6 +91,28 @@ test "rooms that come and go without smoke wake no other detector" {
   }
 }
 
+test "resetting a room that has no alarm, or is out of service, wakes no detector" {
+  var rig = with_smoky_floor()
+  rig.ring.set_smoke(150, 90)
+  rig.run(20)
+  rig.driver.take_out_of_service(150, 6000)
+  rig.driver.reset_alarm(each(1, 150, 200))
+  for _ in 0..20 {
+    rig.run(1)
+    expect rig.is_quiet()
+  }
+}
+
+test "the fires and smoky rooms that one room's reset wakes are hushed again, and don't change" {
+  var rig = with_smoky_floor(each(Cable.all))
+  for address in [150, 200] { rig.ring.set_smoke(address, 90) }
+  rig.run(20)
+  rig.ring.set_smoke(150, 0)
+  rig.driver.reset_alarm(150)
+  rig.run(16 * (255 + 2))
+  expect rig.alarms() == [200] and rig.stuck() == [] and rig.unreachable() == [] and rig.is_quiet()
+}
+
 test "a room that comes back while its requests are lost is heard at the first that gets through" {
   var rig = with_smoky_floor()
   for address in 2..=100 { rig.ring.set_smoke(address, 0) }

@@ -74,6 +74,7 @@ fn Pair.work(edit self, job: Job) {
     }
     :put_back(address) => @models[@trial.room_at(address) - 1].end_mode()
     :mishap(:reset) => for edit model in @models { model.is_in_alarm = false }
+    :mishap(:reset_room(address)) => @models[@trial.room_at(address) - 1].is_in_alarm = false
     :mishap(_) | :fill_with_smoke(_) | :air(_) => {}
   }
 }

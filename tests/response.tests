@@ -3,7 +3,7 @@
 import ../simulator { Noise }
 import ../smoke_loop { alarm_slots, max_mode_slots }
 import ../wire { Address, DetectorCount, Stretch }
-import ./history { Dust, History, Shift, ShortPeriod, ShortTime, SmallSize, Trial }
+import ./history { Dust, Event, History, Shift, ShortPeriod, ShortTime, SmallSize, Trial }
 
 // Gives a room the least smoke that's a fire there.
 fn Trial.start_fire(edit self, room: Address) {
@@ -155,6 +155,32 @@ test "on a ring of any size, a room that was smoky and out of service is heard i
   trial.work_with_fires(shift, [address])
 }
 
+// The room starts out latched and hushed, as do the other fires, which its reset wakes.
+test "a room that's reset alone at any moment of a shift has its next fire latched in time" (
+  size: DetectorCount,
+  address: Address,
+  fires: Callers,
+  shift: Shift,
+) {
+  set_time_limit(120s)
+  var trial = Trial(size)
+  room = trial.room_at(address)
+  for fire in fires { trial.work(:fill_with_smoke(fire)) }
+  trial.work(:fill_with_smoke(room))
+  trial.rig.settle()
+  for (job, pause) in shift {
+    trial.work(job)
+    for _ in 0..pause {
+      var checked = copy trial
+      checked.apply(:reset_room(room))
+      if checked.rig.driver.status(room).mode != :in_service { checked.work(:put_back(room)) }
+      expect not checked.has_seen_fire(room)
+      checked.expect_fire_to_be_heard(room)
+      trial.rig.run(1)
+    }
+  }
+}
+
 test "after any shift, smoky rooms in either mode soon stop calling, and then slow no fire" (
   size: DetectorCount,
   are_tested: [Bool; 3],
@@ -191,13 +217,36 @@ test "after any shift, smoky rooms in either mode soon stop calling, and then sl
 
 // What happens before one slot. Moving the ring's only break costs no detector its power, so it
 // keeps its hush, but it can miss any number of requests.
-type Upset = move_break(Stretch) | lose_request | reset | nothing
+type Upset = move_break(Stretch) | lose_request | reset | reset_room(Address) | nothing
 
 type Upsets = List<Upset> where it.size <= 12
 
 fn Trial.move_break(edit self, stretch: Stretch) {
   if @cable.find(:broken) is some(broken) { @apply(:cable(broken, :sound)) }
   @apply(:cable(stretch, :broken))
+}
+
+// Tries a reset on a copy of the trial, once the room's fire is out.
+fn Trial.expect_next_fire_to_be_heard(self, put_out: Address, reset: Event, upsets: Upsets) {
+  var trial = copy self
+  trial.apply(:smoke(put_out, 0))
+  trial.apply(reset)
+  for upset in upsets {
+    match upset {
+      :move_break(stretch) => trial.move_break(stretch)
+      :lose_request => trial.apply(:spoil_request(0))
+      :reset => trial.apply(:reset)
+      :reset_room(address) => trial.apply(:reset_room(address))
+      :nothing => {}
+    }
+
+    trial.rig.run(1)
+  }
+
+  for _ in 0..20 {
+    trial.expect_fire_to_be_heard(trial.room_at(put_out))
+    trial.rig.run(1)
+  }
 }
 
 test "whatever the line does around a reset, each room's next fire is latched in time" (
@@ -212,23 +261,7 @@ test "whatever the line does around a reset, each room's next fire is latched in
   burning.rig.run(200)
   for put_out in fires {
     burning.rig.run(1)
-    var trial = copy burning
-    trial.apply(:smoke(put_out, 0))
-    trial.apply(:reset)
-    for upset in upsets {
-      match upset {
-        :move_break(stretch) => trial.move_break(stretch)
-        :lose_request => trial.apply(:spoil_request(0))
-        :reset => trial.apply(:reset)
-        :nothing => {}
-      }
-
-      trial.rig.run(1)
-    }
-
-    for _ in 0..20 {
-      trial.expect_fire_to_be_heard(trial.room_at(put_out))
-      trial.rig.run(1)
-    }
+    burning.expect_next_fire_to_be_heard(put_out, :reset, upsets)
+    burning.expect_next_fire_to_be_heard(put_out, :reset_room(put_out), upsets)
   }
 }
