@@ -46,6 +46,7 @@ Answering: 101, 102, 103, 104
 | `cable_condition()` | Sound, faulty or still being checked, with the first fault from each end, and any short that's cut out. It's `:tripped` in place of sound while a trip is remembered. |
 | `has_unlocated_short()` | Whether a breaker has tripped since the last retest, with no stretch reported as shorted. |
 | `reset_alarms()` | Clears every alarm. A detector that still has smoke raises its own again. |
+| `reset_alarm(address)` | Clears that room's alarm alone, even if it's unreachable or in either mode. If it still has smoke, it raises its alarm again, or shows as held back. A room with no alarm is left as it is. |
 | `retest_shorts()` | Tries shorted stretches again after a repair, and forgets past trips. A mended break needs no call. |
 | `take_out_of_service(address, slots)` | Holds back a room's alarm for 1 to 8,640,000 slots, which is a day. Any other time fails with `TimeRefused`, and changes nothing. |
 | `put_under_test(address, slots)` | The same, and a reading that would be a fire passes the test. |
@@ -115,9 +116,9 @@ Answering: 101, 102, 103, 104
 - **Hushes.** A detector that calls is hushed if its alarm is latched, it's out of service or it has
   passed its test, but never while a test of it is waiting. Every request carries the number of an
   era, and the first one that a detector hears from a new era lets it call again. A new era starts
-  at a reset, and when a detector that was hushed comes back with no alarm or starts a test. The
-  number has 15 bits: to be fooled, a detector would have to keep its power and hear nothing through
-  32,768 eras, each with a hush in it.
+  at a full reset, and when a detector that was hushed comes back with no alarm, starts a test, or has
+  its own alarm reset while it's in service. The number has 15 bits: to be fooled, a detector would
+  have to keep its power and hear nothing through 32,768 eras, each with a hush in it.
 - **Smoky rooms.** One in either mode counts as a fire that's calling until it's hushed. That takes
   at most 16 × (size + 2) slots from the start of its smoke, a new era, or a change in the cable or
   its power. After that it slows nothing. Fires that are already latched also call again in a new
@@ -141,7 +142,10 @@ Answering: 101, 102, 103, 104
 These hold whatever the line does, unless they say otherwise.
 
 **Alarms**
-- Only a reset ends an alarm.
+- An alarm only ends by a full reset, or by a reset of its own room.
+- Resetting one room ends its alarm at once. It changes no other room's status, no correction, notice,
+  mode or time left, and nothing that's known of the cable. If the room has no alarm, it changes
+  nothing at all.
 - An alarm starts exactly when a detector that's in service is asked and its checked reading is 65
   plus its correction or more, so there a reading of 85 is always a fire.
 - A fire in a room that's in service is latched within 5 slots, plus 4 for each other detector that's
@@ -151,9 +155,9 @@ These hold whatever the line does, unless they say otherwise.
 - The driver never tells a detector to call at more than its alarm level. An alarm level only falls
   once the detector has answered a request to call at the lower one.
 - It never hushes a detector that's in service with no alarm, or whose test is waiting. Every request
-  carries the era, which moves on at each reset that follows a hush, and before the next request once
-  a detector that was hushed has to be heard. It moves on at no other time. That this ends the hush
-  is only tested.
+  carries the era, which moves on at each full reset that follows a hush, and before the next request
+  once a detector that was hushed has to be heard. It moves on at no other time. That this ends the
+  hush is only tested.
 - An installed detector whose call is heard during a routine poll is asked in the next slot.
 - A detector is listed as stuck calling after three answers with a false call, and never while it's
   unreachable. The count only starts again when it answers and is plainly not calling, or when it's
@@ -214,14 +218,14 @@ These hold whatever the line does, unless they say otherwise.
   step, which is checked with the simulator as the line.
 
 ## What's only tested
-Generated histories mix cable faults, failed and stuck detectors, smoke, dust, noise, resets and
-retests, on simulated rings of 1 to 255 detectors. Some also put rooms in and out of both modes, and
-compare them with a plain model in every slot.
+Generated histories mix cable faults, failed and stuck detectors, smoke, dust, noise, both kinds of
+reset and retests, on simulated rings of 1 to 255 detectors. Some also put rooms in and out of both
+modes, and compare them with a plain model in every slot.
 - That a fire's call is heard, and the limits under Alarms in "How it works". The weakest possible
   fire is started at each moment of a history, and timed for as long as its detector has power. The
   delay after a trip or noise has only fixed tests.
-- That a room's call is heard again once it comes back or starts a test, and that smoky rooms in either
-  mode stop calling in time and aren't named as stuck.
+- That a room's call is heard again once it's reset, comes back or starts a test, and that smoky rooms
+  in either mode stop calling in time and aren't named as stuck.
 - That each end stops at its nearest fault, both halves get power, and every detector that can answer
   is polled.
 - That each correction ends up matching its dust, that every stuck detector that's answering is
