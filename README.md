@@ -139,29 +139,30 @@ Answering: 101, 102, 103, 104
   shows as a fire until it's cleaned.
 
 ## What's proved
-These hold whatever the line does, unless they say otherwise.
+These hold whatever the line does, unless they say otherwise. They're about what the driver sends
+and what its calls return. How the detectors behave, and the text of the report, are only tested. A
+checked reading is one whose answer passed its 16-bit check.
 
 **Alarms**
 - An alarm only ends by a full reset, or by a reset of its own room.
 - Resetting one room ends its alarm at once. It changes no other room's status, no correction, notice,
   mode or time left, and nothing that's known of the cable. If the room has no alarm, it changes
   nothing at all.
-- An alarm starts exactly when a detector that's in service is asked and its checked reading is 65
-  plus its correction or more, so there a reading of 85 is always a fire.
+- An alarm starts exactly when a room that's in service gives a checked reading of at least 65 plus
+  its correction. So no correction can hide a reading of 85.
 - A fire in a room that's in service is latched within 5 slots, plus 4 for each other detector that's
   heard calling, even one that never stops, and whatever mode any room is or was in. This assumes
-  that an end stays on, hears that fire's call or one that the request put ahead of it, and gets its
-  answer when it asks. That a detector does call is only tested.
+  that one end keeps its power, hears that fire's call or one that's ahead of it in every poll, and
+  gets the fire's reading when it asks.
 - The driver never tells a detector to call at more than its alarm level. An alarm level only falls
   once the detector has answered a request to call at the lower one.
-- It never hushes a detector that's in service with no alarm, or whose test is waiting. Every request
-  carries the era, which moves on at each full reset that follows a hush, and before the next request
-  once a detector that was hushed has to be heard. It moves on at no other time. That this ends the
-  hush is only tested.
+- It never hushes a detector that's in service with no alarm, or whose test is waiting.
+- After a hush, a new era starts at a full reset, or as soon as that detector has to be heard again.
+  One starts at no other time, and every request carries the current one.
 - An installed detector whose call is heard during a routine poll is asked in the next slot.
-- A detector is listed as stuck calling after three answers with a false call, and never while it's
-  unreachable. The count only starts again when it answers and is plainly not calling, or when it's
-  listened for twice and not heard.
+- A detector is listed as stuck calling once three of its answers have come with a call that it
+  shouldn't have made, and never while it's unreachable. The count only starts again when it's found
+  quiet. Noise can pass for such a call, and get a good detector listed.
 
 **Out of service and under test**
 - A time of 1 to 8,640,000 slots is always taken, and any other is refused and changes nothing. Asking
@@ -180,31 +181,32 @@ These hold whatever the line does, unless they say otherwise.
 - A correction grows by one only after a whole dust period in which its detector was listed as
   answering, was in service and not in alarm, and gave nothing but higher readings. Over any span of
   time, it gains at most one for each period, plus one.
-- It does grow at the reading that ends such a period, and falls by one with each lower reading in a
-  row from the second on.
+- Below 20, it does grow at the reading that ends such a period. It falls by one with each lower
+  reading in a row, from the second on.
 
 **Cable**
-- An end blames a short on a stretch only after two trips, each during a slot in which it fed that
-  stretch or closed the switch onto it. On real cable, a short elsewhere could flicker in just those
-  slots. An end never feeds, or closes a switch onto, a stretch that it currently blames.
-- An end is only left blaming no short by a retest, or when the other end hears a detector across it.
-- Every stretch that an end blames is reported as shorted.
-- Given where each end stops, the only other faults that are reported are a break where both ends
-  hear up to the same stretch, and a silence that the other end hasn't reached. All are in cable
-  order. So if each end stops at its nearest fault, one fault or two are put on the right stretches.
-  That the ends do stop there is only tested.
-- The cable is only called sound if the two ends' reaches overlap. A reach is only updated after two
-  passes, so a new break isn't reported until then.
-- Once the line has shown the driver a trip, the cable isn't called sound until a retest. The
-  report's line for that, and `has_unlocated_short()`, are only tested.
+
+The driver keeps a record of how far round the ring each end can hear, and judges the cable from
+that. It's only tested that the record matches the cable, and that a short is found and cut out at
+all. So **`Cable: sound` doesn't prove that there's no break.** On 255 detectors, a new one can take
+15 s or more to show. One that comes and goes may never show, and can hide a steady break elsewhere
+(see REVIEWS.md).
+- An end only blames a stretch for a short after tripping twice, each time in a slot in which it
+  powered that stretch. On real cable, a short elsewhere could flicker in just those slots.
+- Every stretch that an end blames is reported as shorted, and that end never switches power onto it.
+- The blame only ends at a retest, when the other end hears a detector across that stretch, or when
+  the same end blames another.
+- If the record has each end stopping at its nearest fault, one fault or two are put on the right
+  stretches, in cable order. A break is only ever put where the record has an end stopping.
+- The cable is only called sound if the record has the two ends hearing past each other.
+- Once the driver has seen a breaker trip, the cable isn't called sound until a retest.
+  `has_unlocated_short()` is only tested.
 
 **Lists**
 - Every installed detector is listed once. It's listed as answering exactly when its last checked
   answer came in the last 16 × (size + 2) slots.
-- The lists behind the crew's report have each fire, each detector to clean and each one that's stuck
-  exactly once, and every detector once as either answering or unreachable. The same goes for each
-  room that's out of service, under test, holding back smoke or left with a test's notice. Turning
-  them into text, with the minutes left, is only tested.
+- The list behind each heading of the report has just the rooms whose status belongs there, once
+  each. Every room is either answering or unreachable.
 
 **The wire and the driver**
 - A pulse is a window that's 10 mA or more above the standing current.
@@ -212,10 +214,12 @@ These hold whatever the line does, unless they say otherwise.
   length and place. Every real answer is still read.
 - Noise in up to three windows can't change an answer's reading, or turn silence into a fire. Three
   can turn silence into an answer with no fire, which lists a lost detector as answering for a while.
-  Heavier noise can pass the 16-bit check by chance, and raise a false alarm.
-- A step ends if the line's calls do, and makes at most one feed or exchange. The driver can't panic,
-  unless it's given an address that isn't installed or runs for 2^56 slots. It allocates nothing in a
-  step, which is checked with the simulator as the line.
+  Heavier noise can pass the check by chance, and raise a false alarm. A call has no check, so noise
+  in even one window can hide it, and delay a fire.
+- A step ends if the line's calls do, and makes at most one feed or exchange. With the simulator as
+  the line, it allocates nothing.
+- The driver can't panic, unless a call fails one of the run-time checks below, or it runs for 2^56
+  slots.
 
 ## What's only tested
 Generated histories mix cable faults, failed and stuck detectors, smoke, dust, noise, both kinds of
@@ -226,11 +230,12 @@ modes, and compare them with a plain model in every slot.
   delay after a trip or noise has only fixed tests.
 - That a room's call is heard again once it's reset, comes back or starts a test, and that smoky rooms
   in either mode stop calling in time and aren't named as stuck.
-- That each end stops at its nearest fault, both halves get power, and every detector that can answer
-  is polled.
+- That once the cable has stopped changing, each end stops at its nearest fault, both halves get
+  power, and every detector that can answer is polled.
 - That each correction ends up matching its dust, that every stuck detector that's answering is
   noticed, and that one that's mended loses its notice.
-- That the report's text names the right rooms under each heading, and on each side of each fault.
+- That the report's text names the right rooms under each heading and on each side of each fault, and
+  gives the minutes left and the line for a short that isn't located.
 - The simulator itself.
 
 ## What's checked at run time
