@@ -27,6 +27,9 @@ pub fn Rig.run(edit self, slots: Size) {
 // Runs for long enough that the driver has caught up with any change.
 pub fn Rig.settle(edit self) { @run(2 * @driver.silence_limit()) }
 
+// The longest that the driver may take to report a fault that stays, on a line with no noise.
+pub fn Rig.settling_time(self) -> Size { 32 * (@driver.size + 2) }
+
 // The pulses that would pass for a detector's call in the next slot. A copy is run to find the
 // order.
 pub fn Rig.call_pulses(self, from: Address) -> Pulses {
