@@ -26,6 +26,8 @@ None.
 13. A test is passed only by a reading, taken during it, that would be a fire, and that's seen within
     a fire's limit. A test that ends without a pass leaves a notice, which only a later pass clears.
 14. Resetting one room never ends another room's alarm.
+15. The cable is never called sound once a stretch has stayed broken for the settling time, which is
+    32 × (size + 2) slots without noise.
 
 ## Other rules
 - A stretch is blamed for a short only when powering it has tripped that end alone, twice running.
@@ -35,6 +37,10 @@ None.
 - The line for a short that isn't located comes after any other cable lines.
 - A break is reported once two passes in a row stop there, and is taken back by itself when mended.
   One that comes and goes can be put on the wrong stretch until two later passes agree.
+- An end that hasn't heard as far as it used to for 16 × (size + 2) slots, and whose passes don't
+  agree, has the cable reported as still being checked.
+- A stretch that's cut out as shorted counts as shorted until a retest, even if it has since been
+  mended or broken. So it isn't good cable, from which a break beyond it has to be named.
 - A full reset clears every alarm, even of unreachable detectors.
 - A correction grows by one after a whole dust period of higher readings, and never during an alarm.
   The period starts at the first such reading, and starts again if the detector becomes unreachable,

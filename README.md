@@ -108,6 +108,9 @@ Answering: 101, 102, 103, 104
   halves are fed. Every trip is remembered until a retest. If no stretch is blamed, the report says
   `Cable: tripped by a short that isn't located`.
 - **Polling.** The ends take turns, and each goes round the whole ring. A break is where both stop.
+  Once one has lasted for the settling time, which is 32 × (size + 2) slots without noise, the cable
+  isn't called sound, whatever other stretches do. It's named too, if all is well between it and one
+  end.
 - **Alarms.** A detector that sees a fire calls during any poll, and is asked in the slot after it's
   heard. Each request says whose call wins, and the last one that was heard goes to the back. So the
   alarm is latched within 5 slots, plus at most 4 for each other detector that's calling, whether it
@@ -130,6 +133,7 @@ Answering: 101, 102, 103, 104
   that was all noise raised a false alarm about every 20 minutes.
 - A short is only retested when the crew asks. They should ask when rooms beyond it are unreachable,
   since a flicker can get a sound stretch cut out.
+- A break that comes and goes may never be reported.
 - A cleaned detector's correction falls by itself, which takes a minute or two on 255 detectors. A
   fire that starts then needs up to 60 of smoke, and not 40.
 - The frames, the levels and the 10 ms slot are the package's own, and follow no maker's protocol or
@@ -189,8 +193,7 @@ checked reading is one whose answer passed its 16-bit check.
 The driver keeps a record of how far round the ring each end can hear, and judges the cable from
 that. It's only tested that the record matches the cable, and that a short is found and cut out at
 all. So **`Cable: sound` doesn't prove that there's no break.** On 255 detectors, a new one can take
-15 s or more to show. One that comes and goes may never show, and can hide a steady break elsewhere
-(see REVIEWS.md).
+15 s or more to show. One that comes and goes may never show.
 - An end only blames a stretch for a short after tripping twice, each time in a slot in which it
   powered that stretch. On real cable, a short elsewhere could flicker in just those slots.
 - Every stretch that an end blames is reported as shorted, and that end never switches power onto it.
@@ -232,6 +235,8 @@ modes, and compare them with a plain model in every slot.
   in either mode stop calling in time and aren't named as stuck.
 - That once the cable has stopped changing, each end stops at its nearest fault, both halves get
   power, and every detector that can answer is polled.
+- That a steady break is never called sound after the settling time, and is named from a good side,
+  while other stretches keep breaking or shorting.
 - That each correction ends up matching its dust, that every stuck detector that's answering is
   noticed, and that one that's mended loses its notice.
 - That the report's text names the right rooms under each heading and on each side of each fault, and

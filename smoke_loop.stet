@@ -218,6 +218,9 @@ pub fn Driver.step(edit self) uses wire.Line {
   @check_breaker(:a)
   @check_breaker(:b)
   if @call.take() is some(call) { @answer_call(call) } else { @take_turn() }
+  for end in End.all {
+    @sweeps[Int(end)].forget_stale_reach(@slot, @silence_limit())
+  }
 }
 
 // Clears every alarm. A detector that still has smoke raises its alarm again.
@@ -491,7 +494,7 @@ fn Driver.take_turn(edit self) {
     // If both ends tripped then they were joined, and the short could be anywhere.
     if has_other_tripped { walk.record_trip() } else { walk.record_trip_on_move() }
   } else if has_succeeded {
-    walk.record_success()
+    walk.record_success(@slot)
   } else {
     walk.record_silence()
   }

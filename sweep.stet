@@ -21,11 +21,14 @@ pub type Sweep {
   pub readonly size: DetectorCount,
   pub readonly next: Depth = 0,
   tries: Size = 0,
-  // The furthest detector that has answered on this pass.
+  // The furthest detector that has answered on this pass, and when it did.
   furthest: Depth = 0,
+  furthest_slot: Size = 0,
   furthest_last_pass: Depth? = none,
   // The same, once two passes in a row agree. A cable can break behind the walk in one pass.
   pub readonly reach: Depth? = none,
+  // When the end last heard that far, on a pass that has finished.
+  pub readonly reach_slot: Size = 0,
   // The stretch that was being powered at the last trip, unless it has since taken power.
   pub readonly suspect: Depth? = none,
   pub readonly short: Depth? = none,
@@ -58,10 +61,11 @@ pub fn Sweep.finding(self, end: End) -> Finding {
 }
 
 // The end took power, or the detector answered.
-pub fn Sweep.record_success(edit self) {
+pub fn Sweep.record_success(edit self, slot: Size) {
   claim @blames_no_more_than(old self) and @short == old @short and @expects_power()
 
   @furthest = @next
+  @furthest_slot = slot
   @advance()
 }
 
@@ -97,6 +101,12 @@ pub fn Sweep.forget_short(edit self) {
   @reach = none
 }
 
+// Passes may never agree again, as when a loose joint keeps taking the power from part of the walk.
+// So a reach only stands for as long as the end goes on hearing that far.
+pub fn Sweep.forget_stale_reach(edit self, slot: Size, silence_limit: Size) {
+  if (@reach else 0) > 0 and slot - @reach_slot > silence_limit { @reach = none }
+}
+
 // The other end has heard a detector at this depth. If that was across the short, it has gone.
 pub fn Sweep.record_heard_from_far_side(edit self, depth: Depth) {
   if @short is some(short) and depth <= short { @forget_short() }
@@ -110,6 +120,7 @@ fn Sweep.advance(edit self) {
 
 fn Sweep.start_next_pass(edit self) {
   if @furthest_last_pass == @furthest { @reach = @furthest }
+  if @furthest >= (@reach else 0) { @reach_slot = @furthest_slot }
   @furthest_last_pass = @furthest
   @next = 1
   @furthest = 0
