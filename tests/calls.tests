@@ -241,3 +241,18 @@ test "one stuck detector adds no more than 8 slots to a fire, and two no more th
   rig.ring.set_smoke(fire, 200)
   _ = rig.slots_until_alarm(fire, limit)
 }
+
+test "a caller beyond the driver's count adds no more than 4 slots to a fire" {
+  var rig = Rig.miscounted(254, 255)
+  if each(true, false) { rig.ring.set_health(255, :babbling) } else { rig.ring.set_smoke(255, 90) }
+  rig.run(2000)
+  rig.ring.set_smoke(5, 90)
+  _ = rig.slots_until_alarm(5, 9)
+  rig.run(100)
+  for _ in 100..=607 {
+    var later = copy rig
+    later.ring.set_smoke(10, 90)
+    _ = later.slots_until_alarm(10, 9)
+    rig.run(1)
+  }
+}

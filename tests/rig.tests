@@ -12,6 +12,11 @@ pub fn Rig.new(size: DetectorCount, dust_period: DustPeriod = smoke_loop.slots_p
   Rig { driver: Driver(size, dust_period), ring: Ring(size) }
 }
 
+// The same, but the ring has more detectors than the driver is told of.
+pub fn Rig.miscounted(count: DetectorCount, ring_size: DetectorCount) -> Rig {
+  Rig { driver: Driver(count), ring: Ring(ring_size) }
+}
+
 pub fn Rig.running(size: DetectorCount) -> Rig {
   var rig = Rig(size)
   rig.settle()
