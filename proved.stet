@@ -5,17 +5,17 @@ import ./smoke_loop { Driver, Status, caller_of, line_shows_fire }
 import ./wire { Address, DetectorCount, End, Line, Request, Stretch }
 
 // Whatever the driver is doing, and whatever the other end meets, a fire is latched in five slots,
-// plus four for each other detector that calls. Those may call as they like, hushed or not, and be
-// in any mode. In a room that's under test for longer than that, the test is passed instead.
+// plus four for each other detector that calls. Those may call as they like, hushed or not, counted
+// or not, and be in any mode. In a room that's under test for longer than that, the test is passed
+// instead.
 pub fn fire_is_latched_in_time(edit driver: Driver, end: End, address: Address, rivals: [Address]) {
   require address <= driver.size
   proved require driver.is_powering(end)
 
-  spec size = (old driver).size
   spec correction = (old driver).status(address).correction
   spec first = (old driver).status(address)
   spec is_test = first.mode is :under_test(_) and first.slots_left > 5 + 4 * rivals.size
-  claim if line_shows_fire(size, end, address, correction) and hears_only(end, address, rivals) {
+  claim if line_shows_fire(end, address, correction) and hears_only(end, address, rivals) {
     (if first.mode == :in_service { driver.status(address).is_in_alarm })
       and if is_test { driver.status(address).mode == :under_test(:passed) }
   }
@@ -28,7 +28,7 @@ pub fn fire_is_latched_in_time(edit driver: Driver, end: End, address: Address, 
         and driver.status(address).slots_left == first.slots_left - passed
     }
 
-    invariant if line_shows_fire(size, end, address, correction)
+    invariant if line_shows_fire(end, address, correction)
         and hears_only(end, address, rivals)
         and (first.mode == :in_service or is_test) {
       (if is_test {

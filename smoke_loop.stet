@@ -204,7 +204,7 @@ pub fn Driver.step(edit self) uses wire.Line {
   claim every end: End {
     every address in 1..=@size {
       if (old self).is_powering(end)
-          and line_shows_fire(@size, end, address, (old self).status(address).correction) {
+          and line_shows_fire(end, address, (old self).status(address).correction) {
         not @is_waiting_for_fire(old self, address)
           or (@is_powering(end)
             and @status(address).correction == (old self).status(address).correction
@@ -822,15 +822,14 @@ pub spec fn caller_of(frame: u64, currents: Currents) -> Address? {
 }
 
 // What a line does while a detector has a fire: the end that powers it stays on, and hears its call
-// or an installed detector's that comes before it. It answers that end when asked, and any reading
+// or one from any address that comes before it. It answers that end when asked, and any reading
 // that comes from it is a fire.
-pub spec fn line_shows_fire(size: Int, end: End, address: Address, correction: Int) -> Bool {
+pub spec fn line_shows_fire(end: End, address: Address, correction: Int) -> Bool {
   stays_on(end)
     and every Line.exchange(from, frame) returned currents {
       is_asked = Request.from_frame(frame)?.to == address
       is_calling = Request.from_frame(frame)?.first_caller is some(first)
         and caller_of(frame, currents) is some(heard)
-        and heard <= size
         and wire.place_from(first, heard) <= wire.place_from(first, address)
 
       (from != end or is_calling) and match wire.reading_in(currents.pulses(), address) {

@@ -1,12 +1,18 @@
 // Generated mishaps, and a trial that plays them while it keeps track of what's true of the ring.
 
 import ../simulator { Cable, Health, Noise }
-import ../smoke_loop { Status, max_mode_slots, slots_per_hour }
+import ../smoke_loop { Driver, Status, max_mode_slots, slots_per_hour }
 import ../wire { Address, DetectorCount, Stretch }
 import ./rig { Rig }
 
 // Mishaps overlap most on a small ring.
 pub type SmallSize = Int where 1 <= it <= 8
+
+// How many of a ring's detectors the driver is told of, and how many come after those.
+pub data Count { counted: Counted, uncounted: Uncounted }
+
+pub type Counted = Int where 1 <= it <= 251
+pub type Uncounted = Int where 1 <= it <= 4
 
 // Short enough that a correction can grow during a history.
 pub type ShortPeriod = Int where 1 <= it <= 60
@@ -67,10 +73,23 @@ pub fn Trial.new(size: DetectorCount, dust_period: ShortPeriod? = none) -> Trial
   }
 }
 
+// The driver is told of fewer detectors than the ring has. If it takes over a ring that's running,
+// their switches are closed, so it can hear them all. Otherwise it hears the first and the last.
+pub fn Trial.miscounted(count: Count, is_running: Bool) -> Trial {
+  var trial = Trial(count.counted + count.uncounted)
+  if is_running { trial.rig.settle() }
+  trial.rig.driver = Driver(count.counted)
+  trial
+}
+
 // How far above clean air the detector reads.
 pub fn Room.haze(self) -> Int { Int(@dust) + Int(@smoke) }
 
 pub fn Trial.room_at(self, address: Address) -> Address { (address - 1) % @size + 1 }
+
+pub fn Trial.counted_room_at(self, address: Address) -> Address {
+  (address - 1) % @rig.driver.size + 1
+}
 
 pub fn Trial.stretch_at(self, stretch: Stretch) -> Stretch { stretch % (@size + 1) }
 
@@ -120,7 +139,7 @@ pub fn Trial.apply(edit self, event: Event) {
     :wait(passes) => @run(passes * 2 * @size)
     :retest => @rig.driver.retest_shorts()
     :reset => @rig.driver.reset_alarms()
-    :reset_room(address) => @rig.driver.reset_alarm(@room_at(address))
+    :reset_room(address) => @rig.driver.reset_alarm(@counted_room_at(address))
   }
 }
 

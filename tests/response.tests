@@ -3,7 +3,7 @@
 import ../simulator { Noise }
 import ../smoke_loop { alarm_slots, max_mode_slots }
 import ../wire { Address, DetectorCount, Stretch }
-import ./history { Dust, Event, History, Shift, ShortPeriod, ShortTime, SmallSize, Trial }
+import ./history { Count, Dust, Event, History, Shift, ShortPeriod, ShortTime, SmallSize, Trial }
 
 // Gives a room the least smoke that's a fire there.
 fn Trial.start_fire(edit self, room: Address) {
@@ -86,6 +86,26 @@ test "among stuck detectors and other fires, a fire is latched in time on a ring
   trial.rig.settle()
   for address in fires { trial.apply(:smoke(address, 200)) }
   trial.play_with_fires(history, [room])
+}
+
+test "a fire is latched in time whichever detectors are calling, counted or not" (
+  count: Count,
+  is_running: Bool,
+  are_stuck: [Bool; 4],
+  fires: Callers,
+  history: History,
+  room: Address,
+) {
+  set_time_limit(120s)
+  var trial = Trial.miscounted(count, is_running)
+  for index in 0..count.uncounted {
+    address = count.counted + 1 + index
+    trial.apply(if are_stuck[index] { :health(address, :babbling) } else { :smoke(address, 90) })
+  }
+
+  trial.rig.settle()
+  for address in fires { trial.apply(:smoke(address, 200)) }
+  trial.play_with_fires(history, [trial.counted_room_at(room)])
 }
 
 test "once any history has died down, no other detector delays a fire" (
