@@ -7,8 +7,9 @@ None.
 1. An alarm only ends by a full reset or a reset of its own room, whatever happens to the cable.
 2. A fire in a room that's in service and that the driver can reach is latched within 5 slots, plus
    at most 8 for each detector that's stuck calling and 4 for each other fire that's calling. That's
-   on any size of ring, after any reset, and whatever mode any room is or was in. A fire that was
-   held back is timed from its room's return. Only noise and loss of power add to it.
+   on any size of ring, after any reset, whatever mode any room is or was in, and whether or not the
+   callers are within the driver's count. A fire that was held back is timed from its room's return.
+   Only noise and loss of power add to it.
 3. Dust correction never exceeds its cap and only creeps up, so it can't hide a slow fire.
 4. A detector whose correction reaches the cap gets a service notice.
 5. Every installed detector is listed as answering or unreachable, and one that has gone quiet

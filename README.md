@@ -114,8 +114,9 @@ Answering: 101, 102, 103, 104
 - **Alarms.** A detector that sees a fire calls during any poll, and is asked in the slot after it's
   heard. Each request says whose call wins, and the last one that was heard goes to the back. So the
   alarm is latched within 5 slots, plus at most 4 for each other detector that's calling, whether it
-  has a fire or is stuck. Noise delays that, and after a trip a fire waits for power to get back to
-  it: about 2 × size slots at worst, or twice that while others are calling.
+  has a fire or is stuck, and whether or not the driver counts it. Noise delays that, and after a trip
+  a fire waits for power to get back to it: about 2 × size slots at worst, or twice that while others
+  are calling.
 - **Hushes.** A detector that calls is hushed if its alarm is latched, it's out of service or it has
   passed its test, but never while a test of it is waiting. Every request carries the number of an
   era, and the first one that a detector hears from a new era lets it call again. A new era starts
@@ -154,10 +155,10 @@ checked reading is one whose answer passed its 16-bit check.
   nothing at all.
 - An alarm starts exactly when a room that's in service gives a checked reading of at least 65 plus
   its correction. So no correction can hide a reading of 85.
-- A fire in a room that's in service is latched within 5 slots, plus 4 for each other detector that's
-  heard calling, even one that never stops, and whatever mode any room is or was in. This assumes
-  that one end keeps its power, hears that fire's call or one that's ahead of it in every poll, and
-  gets the fire's reading when it asks.
+- A fire in a room that's in service is latched within 5 slots, plus 4 for each other address that's
+  heard calling, counted or not, even one that never stops, and whatever mode any room is or was in.
+  This assumes that one end keeps its power, hears that fire's call or one that's ahead of it at every
+  request, and gets an answer when it asks that room, and that each of the room's readings is a fire.
 - The driver never tells a detector to call at more than its alarm level. An alarm level only falls
   once the detector has answered a request to call at the lower one.
 - It never hushes a detector that's in service with no alarm, or whose test is waiting.

@@ -78,7 +78,7 @@ pub type Driver {
   // at once after a room's mode is changed or its own alarm is reset.
   next_review: Int = 0,
   // Whose call wins in each end's next turn. The last one that was heard goes to the back, so none
-  // is heard twice while another waits.
+  // is heard twice while another waits. The order has every address, counted or not.
   first_callers: [Address; 2],
 } where sweeps[0].size == size and sweeps[1].size == size and (call?.from else 0) <= size
   claim every hush in @hushes {
@@ -513,9 +513,11 @@ fn Driver.poll(edit self, end: End, address: Address, closes_switch: Bool) -> Bo
   caller = @ask(end, address, closes_switch, @first_callers[Int(end)])
   has_answered = @has_just_answered(address)
 
-  // Only noise can make a call from an address that isn't installed.
+  if caller is some(from) {
+    @first_callers[Int(end)] = if from > 1 { from - 1 } else { wire.max_detectors }
+  }
+
   if caller is some(from) and from <= @size {
-    @first_callers[Int(end)] = if from > 1 { from - 1 } else { @size }
     @call = Call {
       end,
       from,
