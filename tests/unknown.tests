@@ -1,6 +1,17 @@
 // Detectors that are on the ring, but beyond the driver's count.
 
+import ../simulator { Noise }
+import ../smoke_loop { alarm_slots }
+import ../wire { Address, Pulses }
+import ./history { Count, History, Pause, Trial }
 import ./rig { Rig }
+
+// The addresses that the crew is told of.
+fn Rig.unknown(self) -> List<Int> {
+  line = @line("Unknown detector calling") else return []
+  addresses = line.trim_prefix("Unknown detector calling: ").split_text(", ")
+  addresses.map(address => address.to_int() else panic("not an address"))
+}
 
 test "a fire beyond the count is listed until a full reset, and again if it's still calling" {
   var rig = Rig.miscounted(20, 21)
@@ -22,4 +33,111 @@ test "a fire beyond the count is listed until a full reset, and again if it's st
   expect rig.report() == quiet
   rig.run(1000)
   expect rig.report() == quiet
+}
+
+fn Trial.uncounted(self) -> List<Int> {
+  List.filled_by(@size - @rig.driver.size, index => @rig.driver.size + 1 + index)
+}
+
+fn Trial.has_reason_to_call(self, address: Address) -> Bool {
+  @rooms[address].health == :babbling or (@can_pulse(address) and @rooms[address].haze() >= 40)
+}
+
+type Trouble = smoky | stuck | quiet
+
+test "after any history, the crew is told of just the uncounted detectors that can be heard calling" (
+  count: Count,
+  is_running: Bool,
+  troubles: [Trouble; 4],
+  history: History,
+) {
+  set_time_limit(120s)
+  var trial = Trial.miscounted(count, is_running)
+  for index, address in trial.uncounted() {
+    if troubles[index] == :smoky { trial.apply(:smoke(address, 40)) }
+    if troubles[index] == :stuck { trial.apply(:health(address, :babbling)) }
+  }
+
+  for (event, pause) in history {
+    before = trial.rig.unknown()
+    trial.apply(event)
+    trial.rig.run(pause)
+    after = trial.rig.unknown()
+    expect after == trial.uncounted().filter(address => after.has(address))
+    expect event is :reset or before.all(address => after.has(address))
+  }
+
+  trial.rig.settle()
+  trial.apply(:reset)
+  expect trial.rig.unknown() == []
+  trial.rig.run(trial.rig.settling_time())
+  expect trial.rig.unknown() == trial.uncounted()
+    .filter(address => trial.rig.ring.has_power(address) and trial.has_reason_to_call(address))
+
+  expect trial.rig.driver.has_alarm() == not trial.rig.alarms().is_empty()
+}
+
+// Detector 5 is real, and may be calling. No other address beyond the count has a detector.
+fn rig_with_a_fifth(is_calling: Bool, pause: Pause) -> Rig {
+  var rig = Rig.miscounted(4, 5)
+  if is_calling { rig.ring.set_health(5, :babbling) }
+  rig.run(rig.settling_time() + pause)
+  rig
+}
+
+test "no noise in one slot gets an address listed" (is_calling: Bool, pause: Pause, noise: Noise) {
+  var rig = rig_with_a_fifth(is_calling, pause)
+  rig.ring.disturb(noise)
+  rig.settle()
+  expect rig.unknown() == if is_calling { [5] } else { [] }
+}
+
+test "nor does a run of pulses that comes in slot after slot" {
+  var rig = rig_with_a_fifth(false, 0)
+  for start in 0..32 {
+    for end in start + 1..=32 {
+      burst: Pulses = u32((u64(1) << (32 - start)) - (u64(1) << (32 - end)))
+      for _ in 0..600 {
+        rig.ring.disturb(Noise { pulses: burst })
+        rig.run(1)
+      }
+    }
+  }
+
+  expect rig.unknown() == []
+}
+
+test "nor does a call that's only noise, even if that address has a detector" {
+  var rig = rig_with_a_fifth(false, each(0..2))
+  rig.ring.disturb(Noise { pulses: rig.call_pulses(each(5..=255)) })
+  rig.settle()
+  expect rig.unknown() == []
+}
+
+test "once it's listed, a smoky one slows a fire no more than a latched room does" {
+  var rig = Rig.miscounted(254, 255)
+  rig.ring.set_smoke(255, 90)
+  rig.run(2000)
+  for address in 1..=254 {
+    expect not rig.ring.is_calling(255)
+    rig.ring.set_smoke(address, 40)
+    rig.run(alarm_slots)
+    expect rig.driver.status(address).is_in_alarm
+  }
+}
+
+test "stuck ones don't keep a counted detector named after it's mended" (
+  count: Count,
+  address: Address,
+  pause: Pause,
+) {
+  set_time_limit(120s)
+  var trial = Trial.miscounted(count, is_running: true)
+  room = trial.counted_room_at(address)
+  for stuck in trial.uncounted() + [room] { trial.apply(:health(stuck, :babbling)) }
+  trial.rig.run(trial.rig.settling_time() + pause)
+  expect trial.rig.stuck() == [room]
+  trial.apply(:health(room, :working))
+  trial.rig.settle()
+  expect trial.rig.stuck() == []
 }
