@@ -29,6 +29,9 @@ None.
 14. Resetting one room never ends another room's alarm.
 15. The cable is never called sound once a stretch has stayed broken for the settling time, which is
     32 × (size + 2) slots without noise.
+16. An uncounted detector that the driver can hear is listed within the settling time if it's the only
+    caller, and stays listed until a full reset. One burst of noise never lists an address that has no
+    detector.
 
 ## Other rules
 - A stretch is blamed for a short only when powering it has tripped that end alone, twice running.
@@ -63,3 +66,6 @@ None.
 - When a room that was hushed comes back with no alarm, starts a test, or has its own alarm reset
   while it's in service, fires that are already latched call again until they're hushed. Each counts
   as calling in rule 2 meanwhile.
+- An uncounted caller is asked for its reading as any caller is, and is listed if it answers while it's
+  still calling. It's then hushed as a latched fire is, and wakes when those do. Its switch is never
+  closed.

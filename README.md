@@ -43,9 +43,10 @@ Answering: 101, 102, 103, 104
 | `step()` | Does one slot's work. Call it from a timer, since slots are the driver's only clock. |
 | `statuses()`, `status(address)` | Answering or unreachable, the alarm, the dust correction, the service notice, and whether it's stuck calling. Also its `mode` and `slots_left`, `is_smoke_held_back`, and `has_missed_test` for a test that wasn't passed. |
 | `has_alarm()` | Whether any alarm is latched. |
+| `unknown_callers()` | The addresses beyond `size` that have been found calling since the last full reset, in rising order. |
 | `cable_condition()` | Sound, faulty or still being checked, with the first fault from each end, and any short that's cut out. It's `:tripped` in place of sound while a trip is remembered. |
 | `has_unlocated_short()` | Whether a breaker has tripped since the last retest, with no stretch reported as shorted. |
-| `reset_alarms()` | Clears every alarm. A detector that still has smoke raises its own again. |
+| `reset_alarms()` | Clears every alarm and unknown caller. A detector that still has smoke raises its own again. |
 | `reset_alarm(address)` | Clears that room's alarm alone, even if it's unreachable or in either mode. If it still has smoke, it raises its alarm again, or shows as held back. A room with no alarm is left as it is. |
 | `retest_shorts()` | Tries shorted stretches again after a repair, and forgets past trips. A mended break needs no call. |
 | `take_out_of_service(address, slots)` | Holds back a room's alarm for 1 to 8,640,000 slots, which is a day. Any other time fails with `TimeRefused`, and changes nothing. |
@@ -127,6 +128,10 @@ Answering: 101, 102, 103, 104
   at most 16 × (size + 2) slots from the start of its smoke, a new era, or a change in the cable or
   its power. After that it slows nothing. Fires that are already latched also call again in a new
   era, until they're hushed again.
+- **A wrong count.** If a room is added to the ring and not to the program, that shows as a break at
+  end B. If its detector calls, smoky or stuck, the report also says `Unknown detector calling: 21`,
+  within the settling time if it's the only caller. That raises no alarm, and stays until a full reset.
+  Once it's listed, it's hushed as a latched fire is.
 - **Dust.** Clean air reads 25, and a fire is 65 plus the detector's correction, whose cap is 20.
 
 ## Limits
@@ -140,6 +145,8 @@ Answering: 101, 102, 103, 104
 - The frames, the levels and the 10 ms slot are the package's own, and follow no maker's protocol or
   fire standard. A stuck detector is taken to give way to an earlier call, as any caller does. One
   that jams the call windows is noise, and fires then wait for their routine polls.
+- The driver never closes an uncounted detector's switch, so of several, only the first and the last
+  have power and can be heard.
 - A new driver starts with no alarms and no corrections. A detector with 40 or more of dust then
   shows as a fire until it's cleaned.
 
@@ -161,10 +168,13 @@ checked reading is one whose answer passed its 16-bit check.
   request, and gets an answer when it asks that room, and that each of the room's readings is a fire.
 - The driver never tells a detector to call at more than its alarm level. An alarm level only falls
   once the detector has answered a request to call at the lower one.
-- It never hushes a detector that's in service with no alarm, or whose test is waiting.
+- It never hushes a counted detector that's in service with no alarm, or whose test is waiting.
 - After a hush, a new era starts at a full reset, or as soon as that detector has to be heard again.
   One starts at no other time, and every request carries the current one.
-- An installed detector whose call is heard during a routine poll is asked in the next slot.
+- An address whose call is heard during a routine poll is asked in the next slot, counted or not.
+- An address beyond the count is listed exactly when it gives a checked answer together with its own
+  call, and only a full reset takes it off the list. Noise in two slots running can pass for the call
+  of a detector that's really there.
 - A detector is listed as stuck calling once three of its answers have come with a call that it
   shouldn't have made, and never while it's unreachable. The count only starts again when it's found
   quiet. Noise can pass for such a call, and get a good detector listed.
@@ -238,6 +248,7 @@ modes, and compare them with a plain model in every slot.
   power, and every detector that can answer is polled.
 - That a steady break is never called sound after the settling time, and is named from a good side,
   while other stretches keep breaking or shorting.
+- That an uncounted caller is listed in time, and that noise alone gets no address listed.
 - That each correction ends up matching its dust, that every stuck detector that's answering is
   noticed, and that one that's mended loses its notice.
 - That the report's text names the right rooms under each heading and on each side of each fault, and

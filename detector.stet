@@ -50,6 +50,8 @@ pub type Detector {
   // It wasn't heard when it was last listened for, and hasn't made a false call since.
   pub readonly was_missed: Bool = false,
   pub readonly booking: Booking = Booking.new(),
+  // It's beyond the driver's count, and has been found calling since the last full reset.
+  pub readonly is_unknown_caller: Bool = false,
 }
   claim if @is_in_alarm { @high_since is none }
   claim if @correction == correction_cap { @needs_service }
@@ -71,7 +73,7 @@ pub fn Detector.is_answering(self, slot: Size, timing: Timing) -> Bool {
 // heard until it's passed, even if the room is in alarm.
 pub fn Detector.can_be_hushed(self, slot: Size) -> Bool {
   match @booking.mode_at(slot) {
-    :in_service => @is_in_alarm
+    :in_service => @is_in_alarm or @is_unknown_caller
     :out_of_service | :under_test(:passed) => true
     :under_test(:waiting) => false
   }
@@ -96,6 +98,13 @@ pub fn Detector.record_reading(edit self, reading: u8, slot: Size, timing: Timin
   }
 
   @track_dust(reading, slot, timing.dust_period, is_in_service)
+}
+
+// Takes note of an answer from beyond the driver's count. It's in no room, so its reading isn't
+// judged.
+pub fn Detector.record_unknown_answer(edit self, slot: Size, is_calling: Bool) {
+  @last_answer_slot = slot
+  if is_calling { @is_unknown_caller = true }
 }
 
 // Takes note of who was calling as this detector answered a request.
@@ -132,6 +141,7 @@ pub fn Detector.reset_alarm(edit self) {
   claim @is_reset_of(old self)
 
   @is_in_alarm = false
+  @is_unknown_caller = false
 }
 
 pub fn Detector.start_mode(edit self, mode: Mode, slots: ModeSlots, slot: Size) {
@@ -249,7 +259,7 @@ pub spec fn Detector.has_been_listened_for(self, before: Detector, is_heard: Boo
 }
 
 pub spec fn Detector.is_reset_of(self, before: Detector) -> Bool {
-  self == Detector { ..before, is_in_alarm: false }
+  self == Detector { ..before, is_in_alarm: false, is_unknown_caller: false }
 }
 
 pub spec fn Detector.has_only_changed_mode(self, before: Detector) -> Bool {

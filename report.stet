@@ -17,6 +17,8 @@ pub fn for_crew(driver: Driver, rooms: [Text]) -> Text {
   var lines = List<Text>()
   add_rooms(edit lines, "FIRE", roll.fires, rooms)
   add_rooms(edit lines, "Smoke, alarm held back", roll.held_back, rooms)
+  unknown = driver.unknown_callers().map(address => "{address}")
+  add_line(edit lines, "Unknown detector calling", unknown)
 
   condition = driver.cable_condition()
   add_faults(edit lines, condition.faults(), rooms)

@@ -62,7 +62,7 @@ pub type Driver {
   pub readonly dust_period: DustPeriod,
   // How many slots have passed. This is the driver's only clock.
   pub readonly slot: Size = 0,
-  // These are indexed by address, so the first is unused.
+  // These are indexed by address, so the first is unused. Any beyond the count may call too.
   detectors: [Detector; wire.max_detectors + 1] = [Detector.new(); wire.max_detectors + 1],
   sweeps: [Sweep; 2],
   // A breaker has been seen to trip since the last retest.
@@ -80,7 +80,7 @@ pub type Driver {
   // Whose call wins in each end's next turn. The last one that was heard goes to the back, so none
   // is heard twice while another waits. The order has every address, counted or not.
   first_callers: [Address; 2],
-} where sweeps[0].size == size and sweeps[1].size == size and (call?.from else 0) <= size
+} where sweeps[0].size == size and sweeps[1].size == size
   claim every hush in @hushes {
     if hush is some(address) { @was_hushed[address] }
   }
@@ -92,6 +92,7 @@ pub type Driver {
     }
   }
 
+  claim every address in 1..=@size { not @detectors[address].is_unknown_caller }
   claim every known in @detectors { (known.last_answer_slot else 0) <= @slot }
   claim every known in @detectors {
     if known.booking.ends > @slot {
@@ -103,6 +104,13 @@ pub type Driver {
   claim every pub method except [reset_alarms, reset_alarm] {
     @size == old @size and every address in 1..=@size {
       if (old self).status(address).is_in_alarm { @status(address).is_in_alarm }
+    }
+  }
+
+  // Only a full reset takes an unknown caller off the list.
+  claim every pub method except [reset_alarms] {
+    every address: Address {
+      if (old self).is_unknown_caller(address) { @is_unknown_caller(address) }
     }
   }
 
@@ -148,7 +156,7 @@ pub fn Driver.step(edit self) uses wire.Line {
   // still suits the correction afterwards, and one only falls when a request has got through.
   claim every Line.exchange(_, frame) returned _ {
     Request.from_frame(frame) is some(request)
-      and request.call_level <= 65 + @status(request.to).correction
+      and request.call_level <= 65 + @detectors[request.to].correction
   }
 
   // A step ends an era just when a detector that was hushed in it has to be heard. Until then, no
@@ -162,16 +170,21 @@ pub fn Driver.step(edit self) uses wire.Line {
     if (old @was_hushed)[address] { @was_hushed[address] }
   }
 
-  // A caller whose fire is latched, or whose alarm is held back with no test waiting, is hushed.
+  // An address beyond the count is listed just when a checked answer comes from it with its call.
+  claim every address: Address {
+    @is_unknown_caller(address)
+      == ((old self).is_unknown_caller(address) or (address > @size and answers_calling(address)))
+  }
+
+  // A caller that's listed, whose fire is latched, or whose alarm is held back with no test
+  // waiting, is hushed.
   claim if old @call is some(call) and not @needs_hearing(call.from) {
     @hushes[Int(call.end)] == call.from
   }
 
   // A caller that's heard in a turn is asked in the next slot.
   claim every Line.exchange(end, frame) returned currents {
-    if old @call is none and caller_of(frame, currents) is some(from) and from <= @size {
-      @will_ask(end, from)
-    }
+    if old @call is none and caller_of(frame, currents) is some(from) { @will_ask(end, from) }
   }
 
   claim if old @call is some(call) {
@@ -223,7 +236,8 @@ pub fn Driver.step(edit self) uses wire.Line {
   }
 }
 
-// Clears every alarm. A detector that still has smoke raises its alarm again.
+// Clears every alarm, and the list of unknown callers. A detector that still has smoke raises its
+// alarm again, and an unknown one that's still calling is listed again.
 pub fn Driver.reset_alarms(edit self) {
   claim identical(self, Driver {
     ..old self,
@@ -234,6 +248,7 @@ pub fn Driver.reset_alarms(edit self) {
   })
 
   claim every address in 1..=@size { @detectors[address].is_reset_of((old @detectors)[address]) }
+  claim every address: Address { not @is_unknown_caller(address) }
   claim every hush in @hushes { hush is none }
   claim every was_hushed in @was_hushed { not was_hushed }
   claim @era == (old @era + Int(any hush in old @hushes { hush is not none })) % 32_768
@@ -373,6 +388,20 @@ pub fn Driver.has_alarm(self) -> Bool {
   claim result == any address in 1..=@size { @status(address).is_in_alarm }
 
   @detectors[1..@size + 1].any(known => known.is_in_alarm)
+}
+
+// The addresses beyond the driver's count that have been found calling since the last full reset,
+// in rising order. They may be smoky or stuck, and they raise no alarm.
+pub fn Driver.unknown_callers(self) -> List<Address> {
+  claim every address: Address { result.has(address) == @is_unknown_caller(address) }
+  claim every index in 1..result.size { result[index - 1] < result[index] }
+
+  var callers = List<Address>()
+  for address in @size + 1..wire.max_detectors + 1 {
+    if @detectors[address].is_unknown_caller { callers.push(address) }
+  }
+
+  callers
 }
 
 pub fn Driver.cable_condition(self) -> Condition {
@@ -515,9 +544,6 @@ fn Driver.poll(edit self, end: End, address: Address, closes_switch: Bool) -> Bo
 
   if caller is some(from) {
     @first_callers[Int(end)] = if from > 1 { from - 1 } else { wire.max_detectors }
-  }
-
-  if caller is some(from) and from <= @size {
     @call = Call {
       end,
       from,
@@ -532,18 +558,14 @@ fn Driver.poll(edit self, end: End, address: Address, closes_switch: Bool) -> Bo
 }
 
 fn Driver.answer_call(edit self, call: Call) {
-  require call.from <= @size
   proved require not @has_just_answered(call.from)
 
   claim @has_recorded_answers(old self)
 
   // A stuck caller can drown out every poll of a detector that has been mended. There's no need to
-  // hear the stuck one again, so its slot listens for the other.
-  first_caller = if @detectors[call.from].is_stuck_calling() {
-    call.drowned else call.from
-  } else {
-    call.from
-  }
+  // hear one again that's listed as stuck or unknown, so its slot listens for the other.
+  is_listed = @detectors[call.from].is_stuck_calling() or @detectors[call.from].is_unknown_caller
+  first_caller = if is_listed { call.drowned else call.from } else { call.from }
 
   caller = @ask(call.end, call.from, closes_switch: false, first_caller: first_caller)
   if first_caller != call.from and @has_just_answered(call.from) {
@@ -567,8 +589,6 @@ fn Driver.ask(
   closes_switch: Bool,
   first_caller: Address,
 ) -> Address? {
-  require address <= @size
-
   claim @has_recorded_answers(old self)
   claim @forgets_only_when_crossed(old self, :a) and @forgets_only_when_crossed(old self, :b)
   claim every other: Address {
@@ -593,7 +613,10 @@ fn Driver.ask(
 
   pulses = Line.exchange(end, request.frame()).pulses()
   caller = request.caller_in(pulses)
-  if wire.reading_in(pulses, address) is some(reading) {
+  reading = wire.reading_in(pulses, address) else return caller
+  if address > @size {
+    @detectors[address].record_unknown_answer(@slot, is_calling: caller == address)
+  } else {
     @detectors[address].record_reading(reading, @slot, @timing())
     @detectors[address].record_caller(request, reading, caller)
     @sweeps[Int(end.other())].record_heard_from_far_side(@depth_of(end.other(), address))
@@ -631,6 +654,19 @@ pub spec fn Driver.is_powering(self, end: End) -> Bool { @sweeps[Int(end)].expec
 
 pub spec fn Driver.high_since(self, address: Address) -> Size? { @detectors[address].high_since }
 
+spec fn Driver.is_unknown_caller(self, address: Int) -> Bool {
+  address > @size and @detectors[address].is_unknown_caller
+}
+
+// Whether this step asked an address, and had a checked answer that came with its own call.
+spec fn answers_calling(address: Address) -> Bool {
+  any Line.exchange(_, frame) returned currents {
+    Request.from_frame(frame)?.to == address
+      and wire.reading_in(currents.pulses(), address) is not none
+      and caller_of(frame, currents) == address
+  }
+}
+
 // One room has a new mode and time, and a notice if that ended a test that was waiting. Its dust
 // period is over, and no alarm, correction or other room has changed.
 spec fn Driver.has_changed_mode(
@@ -659,13 +695,13 @@ spec fn Driver.has_changed_mode(
     and if mode != :in_service or before.mode != :in_service { @high_since(address) is none }
 }
 
-// A fire here would raise a new alarm, or pass a test.
+// A fire here would raise a new alarm, pass a test, or get an unknown caller listed.
 spec fn Driver.needs_hearing(self, address: Int) -> Bool {
   known = @detectors[address]
   if @slot < known.booking.ends {
     known.booking.mode == :under_test(:waiting)
   } else {
-    not known.is_in_alarm
+    not known.is_in_alarm and not @is_unknown_caller(address)
   }
 }
 
@@ -733,17 +769,18 @@ spec fn Driver.has_recorded_answers(self, earlier: Driver) -> Bool {
   })
     and every Line.exchange(_, frame) returned currents {
       Request.from_frame(frame) is some(request)
-        and if wire.reading_in(currents.pulses(), request.to) is some(reading) {
-          known = @detectors[request.to]
-          before = earlier.detectors[request.to]
-          known.has_recorded(before, reading, @slot, @timing())
-            and known.has_judged_call(
-              before,
-              request,
-              reading,
-              request.caller_in(currents.pulses()),
-            )
-        }
+        and if request.to <= @size
+            and wire.reading_in(currents.pulses(), request.to) is some(reading) {
+              known = @detectors[request.to]
+              before = earlier.detectors[request.to]
+              known.has_recorded(before, reading, @slot, @timing())
+                and known.has_judged_call(
+                  before,
+                  request,
+                  reading,
+                  request.caller_in(currents.pulses()),
+                )
+            }
     }
 }
 
@@ -798,11 +835,11 @@ spec fn stretch_beyond(end: End, address: Int) -> Int {
 }
 
 // A request never keeps a new fire or a test from calling, and never powers a stretch that its end
-// has blamed.
+// has blamed. One only goes beyond the count to a caller, and leaves its switch alone.
 spec fn Driver.may_send(self, end: End, request: Request) -> Bool {
-  request.to <= @size
+  (request.to <= @size or (@will_ask(end, request.to) and not request.closes_switch))
     and request.call_level
-      == 65 + @status(request.to).correction - Int(@detectors[request.to].is_falling)
+      == 65 + @detectors[request.to].correction - Int(@detectors[request.to].is_falling)
     and (if @must_end_hushes() { request.hush is none } else { request.hush == @hushes[Int(end)] })
     and request.era == @next_era()
     and (if request.hush is some(address) { @was_hushed[address] and not @needs_hearing(address) })

@@ -23,6 +23,7 @@ test "a fire beyond the count is listed until a full reset, and again if it's st
   rig.ring.set_smoke(21, 200)
   rig.run(704)
   expect rig.report() == calling and not rig.driver.has_alarm()
+  expect rig.driver.unknown_callers() == [21]
   rig.driver.reset_alarms()
   rig.run(704)
   expect rig.report() == calling
@@ -92,7 +93,8 @@ test "no noise in one slot gets an address listed" (is_calling: Bool, pause: Pau
   expect rig.unknown() == if is_calling { [5] } else { [] }
 }
 
-test "nor does a run of pulses that comes in slot after slot" {
+// In the call windows, that's just how a stuck detector sounds, so it can get a real one listed.
+test "a run of pulses that comes in slot after slot lists no address that has no detector" {
   var rig = rig_with_a_fifth(false, 0)
   for start in 0..32 {
     for end in start + 1..=32 {
@@ -104,10 +106,10 @@ test "nor does a run of pulses that comes in slot after slot" {
     }
   }
 
-  expect rig.unknown() == []
+  expect rig.unknown().all(address => address == 5)
 }
 
-test "nor does a call that's only noise, even if that address has a detector" {
+test "one call that's only noise lists no address, even one that has a detector" {
   var rig = rig_with_a_fifth(false, each(0..2))
   rig.ring.disturb(Noise { pulses: rig.call_pulses(each(5..=255)) })
   rig.settle()
