@@ -171,3 +171,46 @@ test "a room that's out of service is named as stuck if it is, but not for smoke
   rig.settle()
   expect rig.stuck() == [3]
 }
+
+// Room 103's smoke has been held back for 100 slots.
+fn with_held_back_fire() -> Rig {
+  var rig = Rig(6)
+  rig.run(500)
+  rig.driver.take_out_of_service(3, 6000)
+  rig.ring.set_smoke(3, 200)
+  rig.run(100)
+  rig
+}
+
+const lost_room_report = """
+  Cable: broken, or a detector has failed, between 102 and 103
+  Cable: broken, or a detector has failed, between 103 and 104
+  Unreachable: 103
+  Out of service: 103 (1 min)
+  Answering: 101, 102, 104, 105, 106
+  """
+
+test "a held-back fire that destroys its detector shows until that answers again" {
+  var rig = with_held_back_fire()
+  rig.ring.set_health(3, :dead)
+  rig.run(500)
+  report = "Smoke, then unreachable: 103\n{lost_room_report}"
+  expect rig.report() == report
+  rig.run(6000)
+  expect not rig.driver.has_alarm()
+  rig.driver.reset_alarms()
+  rig.driver.reset_alarm(3)
+  expect rig.report() == report.replace("Out of service: 103 (1 min)\n", "")
+  rig.ring.set_health(3, :working)
+  rig.run(500)
+  expect rig.report() == "FIRE: 103\nCable: sound\nAnswering: 101, 102, 103, 104, 105, 106"
+}
+
+test "smoke that had cleared before the detector failed leaves no sign" {
+  var rig = with_held_back_fire()
+  rig.ring.set_smoke(3, 0)
+  rig.run(100)
+  rig.ring.set_health(3, :dead)
+  rig.run(500)
+  expect rig.report() == lost_room_report
+}
