@@ -1,6 +1,7 @@
 // Compares the driver, slot by slot, with a plain model of the two modes that counts their time
 // down.
 
+import ../simulator { Cable }
 import ../smoke_loop { Mode, Status, max_mode_slots }
 import ../wire { Address, Line, Request }
 import ./history { Dust, Job, Shift, ShortPeriod, SmallSize, Trial }
@@ -13,6 +14,7 @@ data Model {
   has_notice: Bool = false,
   is_in_alarm: Bool = false,
   was_fire_level: Bool = false,
+  last_read_in: Mode = :in_service,
 }
 
 fn Model.end_mode(edit self) {
@@ -34,6 +36,7 @@ fn Model.ask_for(edit self, mode: Mode, slots: Int) {
 
 fn Model.read(edit self, is_fire_level: Bool) {
   @was_fire_level = is_fire_level
+  @last_read_in = @mode
   if not is_fire_level { return }
   match @mode {
     :in_service => @is_in_alarm = true
@@ -56,6 +59,13 @@ fn Model.count_slot(edit self) {
 
 fn Model.holds_smoke_back(self, status: Status) -> Bool {
   @mode != :in_service and status.contact == :answering and not @is_in_alarm and @was_fire_level
+}
+
+fn Model.was_lost_in_smoke(self, status: Status) -> Bool {
+  status.contact == :unreachable
+    and not @is_in_alarm
+    and @was_fire_level
+    and @last_read_in != :in_service
 }
 
 // The models are in cable order.
@@ -120,10 +130,12 @@ fn Pair.expect_same_statuses(self) {
 
 fn Pair.expect_same_report(self) {
   var held = List<Text>(), out = List<Text>(), tested = List<Text>(), notices = List<Text>()
+  var lost = List<Text>()
   for index, model in @models {
     room = "{101 + index}"
     minutes = (model.slots_left + 5999) / 6000
     if model.holds_smoke_back(@trial.rig.driver.status(index + 1)) { held.push(room) }
+    if model.was_lost_in_smoke(@trial.rig.driver.status(index + 1)) { lost.push(room) }
     if model.has_notice { notices.push(room) }
     match model.mode {
       :in_service => {}
@@ -134,6 +146,7 @@ fn Pair.expect_same_report(self) {
   }
 
   @expect_line("Smoke, alarm held back", held)
+  @expect_line("Smoke, then unreachable", lost)
   @expect_line("Out of service", out)
   @expect_line("Under test", tested)
   @expect_line("Test not passed", notices)
@@ -158,6 +171,30 @@ test "through any shift, each room's mode, alarm, notice and lines are the model
     pair.expect_same_statuses()
     pair.expect_same_report()
     pair.run(pause)
+    pair.expect_same_report()
+  }
+}
+
+test "however smoky rooms go quiet and come back during a shift, the lines are the model's" (
+  size: SmallSize,
+  before: Shift,
+  during: Shift,
+) {
+  set_time_limit(120s)
+  var pair = Pair { trial: Trial(size), models: List.filled(size, Model {}) }
+  for room in 1..=size { pair.work(:fill_with_smoke(room)) }
+  for (shift, cable) in [(before, Cable.broken), (during, Cable.sound)] {
+    for (job, pause) in shift {
+      pair.work(job)
+      pair.run(pause)
+      pair.expect_same_report()
+    }
+
+    // This cuts every room off, or joins the ring up again.
+    for stretch in [0, Int(size)] { pair.work(:mishap(:cable(stretch, cable))) }
+    pair.run(pair.trial.rig.settling_time())
+    pair.expect_same_report()
+    pair.work(:mishap(:reset))
     pair.expect_same_report()
   }
 }
