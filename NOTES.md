@@ -1,7 +1,10 @@
 # Notes
 
 ## Open questions
-None.
+- Should held-back smoke keep a line between the end of its mode and its room becoming unreachable?
+  If a detector fails just before its mode ends, neither `Smoke, alarm held back` nor `Smoke, then
+  unreachable` applies for up to 16 × (size + 2) slots, which is 41 s on 255 detectors. The smoke is
+  remembered, and shows after that.
 
 ## Rules that must always hold
 1. An alarm only ends by a full reset or a reset of its own room, whatever happens to the cable.
@@ -32,6 +35,8 @@ None.
 16. An uncounted detector that the driver can hear is listed within the settling time if it's the only
     caller, and stays listed until a full reset. One burst of noise never lists an address that has no
     detector.
+17. Smoke that was held back isn't forgotten because its detector went quiet. It shows for as long as
+    the room is unreachable and not in alarm, whatever is reset and whatever its mode is by then.
 
 ## Other rules
 - A stretch is blamed for a short only when powering it has tripped that end alone, twice running.
@@ -63,6 +68,7 @@ None.
   after the last one ended starts out waiting.
 - A room that's in alarm can be tested, and passes as any other does.
 - The last checked reading that shows smoke as held back may be from before the room's mode began.
+  That one raised an alarm, which has been reset, so it doesn't show once the room is unreachable.
 - When a room that was hushed comes back with no alarm, starts a test, or has its own alarm reset
   while it's in service, fires that are already latched call again until they're hushed. Each counts
   as calling in rule 2 meanwhile.

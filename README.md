@@ -41,7 +41,7 @@ Answering: 101, 102, 103, 104
 |-|-|
 | `Driver(size, dust_period)` | Makes a driver. The period defaults to 360,000 slots, an hour at 10 ms a slot. |
 | `step()` | Does one slot's work. Call it from a timer, since slots are the driver's only clock. |
-| `statuses()`, `status(address)` | Answering or unreachable, the alarm, the dust correction, the service notice, and whether it's stuck calling. Also its `mode` and `slots_left`, `is_smoke_held_back`, and `has_missed_test` for a test that wasn't passed. |
+| `statuses()`, `status(address)` | Answering or unreachable, the alarm, the dust correction, the service notice, and whether it's stuck calling. Also its `mode` and `slots_left`, `is_smoke_held_back`, `is_unreachable_after_smoke`, and `has_missed_test` for a test that wasn't passed. |
 | `has_alarm()` | Whether any alarm is latched. |
 | `unknown_callers()` | The addresses beyond `size` that have been found calling since the last full reset, in rising order. |
 | `cable_condition()` | Sound, faulty or still being checked, with the first fault from each end, and any short that's cut out. It's `:tripped` in place of sound while a trip is remembered. |
@@ -95,6 +95,9 @@ Answering: 101, 102, 103, 104
 
 - A room comes back by itself when its time is up, even if it's unreachable. Only a reading after that
   can raise an alarm, and a fire that's still burning is latched within the usual limit.
+- If a room becomes unreachable with no alarm, and its last reading was smoke that was held back, it
+  shows as `Smoke, then unreachable`. That raises no alarm, outlasts the mode and both resets, and
+  goes when the detector answers again.
 - Asking again for the same mode replaces the time left, and asking for the other ends the first.
   Resets, retests and cable faults change neither. The report rounds the time up to minutes.
 - An alarm that's already latched stays until it's reset. The detector is still polled, listed and
@@ -190,6 +193,8 @@ checked reading is one whose answer passed its 16-bit check.
 - A test that ends without a pass leaves a notice, and only a pass clears it.
 - Smoke is shown as held back exactly when the room is in either mode, answering and not in alarm, and
   its last checked reading was at a fire's level.
+- A room is shown as unreachable after smoke exactly when it's unreachable and not in alarm, and its
+  last checked reading was at a fire's level and was taken in either mode.
 
 **Dust**
 - A correction never exceeds 20. A service notice starts at 20, and lasts until it's down to 10.

@@ -38,6 +38,8 @@ pub type Detector {
   pub readonly is_in_alarm: Bool = false,
   // Its last reading was at a fire's level, whether or not that raised an alarm.
   pub readonly has_smoke: Bool = false,
+  // Its last reading was taken while it was out of service or under test.
+  pub readonly was_read_in_mode: Bool = false,
   pub readonly correction: Correction = 0,
   pub readonly needs_service: Bool = false,
   // When the current dust period began. The reading in that slot, and every one since, has been
@@ -91,6 +93,7 @@ pub fn Detector.record_reading(edit self, reading: u8, slot: Size, timing: Timin
   if not @is_answering(slot, timing) { @high_since = none }
   @last_answer_slot = slot
   @has_smoke = reading >= @alarm_level()
+  @was_read_in_mode = not is_in_service
   if @has_smoke { @booking.record_smoke(slots_run) }
   if @has_smoke and is_in_service {
     @high_since = none
@@ -190,6 +193,7 @@ pub spec fn Detector.has_recorded(
 ) -> Bool {
   @last_answer_slot == slot
     and @has_smoke == (reading >= 65 + before.correction)
+    and @was_read_in_mode == before.is_held_in(slot)
     and @is_in_alarm == (before.is_in_alarm or (@has_smoke and not before.is_held_in(slot)))
     and @has_followed_test(before, slot)
     and @correction <= 20

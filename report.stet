@@ -17,6 +17,7 @@ pub fn for_crew(driver: Driver, rooms: [Text]) -> Text {
   var lines = List<Text>()
   add_rooms(edit lines, "FIRE", roll.fires, rooms)
   add_rooms(edit lines, "Smoke, alarm held back", roll.held_back, rooms)
+  add_rooms(edit lines, "Smoke, then unreachable", roll.lost_in_smoke, rooms)
   unknown = driver.unknown_callers().map(address => "{address}")
   add_line(edit lines, "Unknown detector calling", unknown)
 
@@ -44,6 +45,7 @@ pub fn for_crew(driver: Driver, rooms: [Text]) -> Text {
 type Roll {
   fires: List<Address> = [],
   held_back: List<Address> = [],
+  lost_in_smoke: List<Address> = [],
   unreachable: List<Address> = [],
   out_of_service: List<Address> = [],
   under_test: List<Address> = [],
@@ -64,6 +66,7 @@ fn Roll.of(driver: Driver) -> Roll {
     status = driver.status(address)
     if status.is_in_alarm { roll.fires.push(address) }
     if status.is_smoke_held_back { roll.held_back.push(address) }
+    if status.is_unreachable_after_smoke { roll.lost_in_smoke.push(address) }
     if status.mode == :out_of_service { roll.out_of_service.push(address) }
     if status.mode is :under_test(_) { roll.under_test.push(address) }
     if status.is_stuck_calling { roll.stuck.push(address) }
@@ -82,6 +85,7 @@ fn Roll.of(driver: Driver) -> Roll {
 spec fn Roll.covers(self, driver: Driver, last: Int) -> Bool {
   lists(@fires, driver, last, status => status.is_in_alarm)
     and lists(@held_back, driver, last, status => status.is_smoke_held_back)
+    and lists(@lost_in_smoke, driver, last, status => status.is_unreachable_after_smoke)
     and lists(@unreachable, driver, last, status => status.contact != :answering)
     and lists(@out_of_service, driver, last, status => status.mode == :out_of_service)
     and lists(@under_test, driver, last, status => status.mode is :under_test(_))

@@ -48,6 +48,8 @@ pub data Status {
   is_smoke_held_back: Bool = false,
   // A test of it ended without a pass, and it hasn't passed one since.
   has_missed_test: Bool = false,
+  // It's unreachable with no alarm, and its last reading was at a fire's level and was held back.
+  is_unreachable_after_smoke: Bool = false,
 }
 
 // A mode was asked for less than one slot, or for more than `max_mode_slots`.
@@ -363,10 +365,16 @@ pub fn Driver.status(self, address: Address) -> Status {
       and result.contact == :answering
       and not result.is_in_alarm
       and record.has_smoke)
+  claim result.is_unreachable_after_smoke
+    == (result.contact == :unreachable
+      and not result.is_in_alarm
+      and record.has_smoke
+      and record.was_read_in_mode)
 
   known = @detectors[address]
   is_answering = known.is_answering(@slot, @timing())
   current = known.booking.mode_at(@slot)
+  has_unlatched_smoke = known.has_smoke and not known.is_in_alarm
   Status {
     address,
     contact: if is_answering { :answering } else { :unreachable },
@@ -376,11 +384,9 @@ pub fn Driver.status(self, address: Address) -> Status {
     is_stuck_calling: is_answering and known.is_stuck_calling(),
     mode: current,
     slots_left: known.booking.slots_left(@slot),
-    is_smoke_held_back: current != :in_service
-      and is_answering
-      and known.has_smoke
-      and not known.is_in_alarm,
+    is_smoke_held_back: current != :in_service and is_answering and has_unlatched_smoke,
     has_missed_test: known.booking.has_missed_test(@slot),
+    is_unreachable_after_smoke: not is_answering and has_unlatched_smoke and known.was_read_in_mode,
   }
 }
 

@@ -4,7 +4,7 @@
 import ../simulator { Cable }
 import ../smoke_loop { Mode, Status, max_mode_slots }
 import ../wire { Address, Line, Request }
-import ./history { Dust, Job, Shift, ShortPeriod, SmallSize, Trial }
+import ./history { Dust, Job, Pause, Shift, ShortPeriod, SmallSize, Trial }
 import ./rig { Rig }
 
 data Model {
@@ -125,6 +125,7 @@ fn Pair.expect_same_statuses(self) {
     expect status.mode == model.mode and status.slots_left == model.slots_left
     expect status.is_in_alarm == model.is_in_alarm and status.has_missed_test == model.has_notice
     expect status.is_smoke_held_back == model.holds_smoke_back(status)
+    expect status.is_unreachable_after_smoke == model.was_lost_in_smoke(status)
   }
 }
 
@@ -175,10 +176,13 @@ test "through any shift, each room's mode, alarm, notice and lines are the model
   }
 }
 
+// The test runner keeps every exchange for the model to read, and has no room for two whole shifts.
+type ShortShift = List<(Job, Pause)> where it.size <= 6
+
 test "however smoky rooms go quiet and come back during a shift, the lines are the model's" (
   size: SmallSize,
-  before: Shift,
-  during: Shift,
+  before: ShortShift,
+  during: ShortShift,
 ) {
   set_time_limit(120s)
   var pair = Pair { trial: Trial(size), models: List.filled(size, Model {}) }
@@ -192,7 +196,7 @@ test "however smoky rooms go quiet and come back during a shift, the lines are t
 
     // This cuts every room off, or joins the ring up again.
     for stretch in [0, Int(size)] { pair.work(:mishap(:cable(stretch, cable))) }
-    pair.run(pair.trial.rig.settling_time())
+    pair.run(pair.trial.rig.driver.silence_limit() + 1)
     pair.expect_same_report()
     pair.work(:mishap(:reset))
     pair.expect_same_report()
