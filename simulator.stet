@@ -9,9 +9,10 @@ pub type Cable = sound | broken | shorted
 
 pub type Health =
   | working
-  | mute      // It obeys requests, but can't send a pulse.
-  | babbling  // It works, but never stops calling, whatever it's told.
-  | dead      // It does nothing, and its switch is open. One that's been taken down is the same.
+  | mute        // It obeys requests, but can't send a pulse.
+  | babbling    // It works, but never stops calling, whatever it's told.
+  | dead        // It does nothing, and its switch is open. One that's been taken down is the same.
+  | stuck_open  // It works, but its switch falls open and won't close.
 
 // Bits to flip in the next exchange, in the request on its way out and in the pulses that come
 // back.
@@ -62,6 +63,7 @@ pub fn Ring.set_health(edit self, address: Address, health: Health) {
 
   @detectors[address - 1].health = health
   if health == :dead { @detectors[address - 1].memory = Memory {} }
+  if health == :stuck_open { @detectors[address - 1].memory.is_closed = false }
   @spread_power()
 }
 
@@ -91,7 +93,7 @@ pub fn Ring.is_calling(self, address: Address) -> Bool {
   require address <= @size()
 
   detector = @detectors[address - 1]
-  @has_power(address) and detector.health is :working | :babbling and detector.is_calling()
+  @has_power(address) and detector.health is not :mute | :dead and detector.is_calling()
 }
 
 pub Ring is Line {
@@ -145,6 +147,7 @@ fn Ring.deliver(edit self, end: End, request: Request) -> Pulses {
 }
 
 fn Ring.close_switch(edit self, address: Address) {
+  if @detectors[address - 1].health == :stuck_open { return }
   was_closed = replace(edit @detectors[address - 1].memory.is_closed, true)
   if not was_closed { @spread_power() }
 }

@@ -73,6 +73,19 @@ test "a dead detector cuts the line, and a mute one doesn't" {
   expect not ring.has_power(3)
 }
 
+test "a switch that's stuck falls open and stays open, while its detector answers and calls" {
+  var ring = Ring(3)
+  ring.power(:a, [1, 2])
+  ring.set_health(2, :stuck_open)
+  expect ring.powered() == [1, 2]
+  ring.set_smoke(2, 40)
+  expect wire.reading_in(ring.ask(:a, 2, closes_switch: true), 2) == 65
+  expect ring.powered() == [1, 2] and ring.listen() == 2 and ring.is_calling(2)
+  ring.set_health(2, :working)
+  ring.power(:a, [2])
+  expect ring.powered() == [1, 2, 3]
+}
+
 test "the highest caller is heard until it's hushed" {
   var ring = Ring(4)
   ring.power(:a, [1, 2, 3])

@@ -85,6 +85,8 @@ pub fn Trial.miscounted(count: Count, is_running: Bool) -> Trial {
 // How far above clean air the detector reads.
 pub fn Room.haze(self) -> Int { Int(@dust) + Int(@smoke) }
 
+pub fn Room.passes_power(self) -> Bool { @health is not :dead | :stuck_open }
+
 pub fn Trial.room_at(self, address: Address) -> Address { (address - 1) % @size + 1 }
 
 pub fn Trial.counted_room_at(self, address: Address) -> Address {
@@ -94,14 +96,14 @@ pub fn Trial.counted_room_at(self, address: Address) -> Address {
 pub fn Trial.stretch_at(self, stretch: Stretch) -> Stretch { stretch % (@size + 1) }
 
 pub fn Trial.can_pulse(self, room: Int) -> Bool {
-  room < 1 or room > @size or @rooms[room].health is :working | :babbling
+  room < 1 or room > @size or @rooms[room].health is :working | :babbling | :stuck_open
 }
 
 pub fn Trial.can_answer(self, room: Int) -> Bool {
   from_a = @cable[..room].all(cable => cable == :sound)
-    and @rooms[1..room].all(other => other.health != :dead)
+    and @rooms[1..room].all(other => other.passes_power())
   from_b = @cable[room..].all(cable => cable == :sound)
-    and @rooms[room + 1..].all(other => other.health != :dead)
+    and @rooms[room + 1..].all(other => other.passes_power())
   (from_a or from_b) and @can_pulse(room)
 }
 

@@ -11,12 +11,21 @@ const fixed_size = 5
 
 type Place = Int where 0 <= it <= fixed_size
 
+fn Trial.is_stuck_open(self, room: Int) -> Bool {
+  1 <= room <= @size and @rooms[room].health == :stuck_open
+}
+
+fn Trial.has_failed(self, room: Int) -> Bool { not @can_pulse(room) or @is_stuck_open(room) }
+
 fn Trial.bears_out(self, fault: Fault) -> Bool {
   cable = @cable[fault.stretch]
+
+  // Neither end can power a stretch between two open switches, which is just how a break looks.
+  is_cut_off = @is_stuck_open(fault.stretch) and @is_stuck_open(fault.stretch + 1)
   match fault.kind {
     :shorted => cable == :shorted
-    :broken => cable == :broken
-    :silent => cable != :sound or not @can_pulse(fault.stretch) or not @can_pulse(fault.stretch + 1)
+    :broken => cable == :broken or is_cut_off
+    :silent => cable != :sound or @has_failed(fault.stretch) or @has_failed(fault.stretch + 1)
   }
 }
 
