@@ -40,6 +40,7 @@ fn Trial.expect_to_catch_up(edit self) {
     }
   }
 
+  expect @rig.open_switches().all(room => @is_stuck_open(room))
   condition = @rig.driver.cable_condition()
   expect condition is not :checking(_)
   faults: List<Fault> = if condition is :faulty(found) { found } else { [] }

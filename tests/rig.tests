@@ -63,6 +63,14 @@ pub fn Rig.alarms(self) -> List<Int> {
   @driver.statuses().filter(status => status.is_in_alarm).map(status => status.address)
 }
 
+// The detectors whose switches the crew is told to replace.
+pub fn Rig.open_switches(self) -> List<Int> {
+  heading = "Switch won't close, needs replacing"
+  line = @line(heading) else return []
+  rooms = line.trim_prefix("{heading}: ").split_text(", ")
+  rooms.map(room => (room.to_int() else panic("not a room")) - 100)
+}
+
 // The report's line with this heading, if it has one.
 pub fn Rig.line(self, heading: Str) -> Text? {
   for line in @report().lines() {

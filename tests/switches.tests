@@ -1,5 +1,8 @@
 // Detectors whose switches won't close.
 
+import ../simulator { Cable, Health }
+import ../wire { Address }
+import ./history { Event, History, Pause, SmallSize, Trial }
 import ./rig { Rig }
 
 test "a switch that won't close is named until it's mended" {
@@ -24,4 +27,57 @@ test "a good switch isn't named because the detectors on each side of it are mut
   for address in [1, 3] { rig.ring.set_health(address, :mute) }
   rig.run(1000)
   expect rig.report() == "Cable: sound\nUnreachable: 101, 103\nAnswering: 102"
+}
+
+// On a ring of one, there's nothing beyond the switch to hear.
+type TwoOrMore = Int where 2 <= it <= 255
+
+test "after any history is mended, an open switch is named in time, and changes no cable line" (
+  size: TwoOrMore,
+  history: History,
+  pause: Pause,
+  address: Address,
+) {
+  set_time_limit(120s)
+  var trial = Trial(size)
+  trial.play(history)
+  for stretch in 0..=size { trial.apply(:cable(stretch, :sound)) }
+  for room in 1..=size { trial.apply(:health(room, :working)) }
+  trial.rig.run(1)
+  trial.apply(:retest)
+  trial.rig.run(trial.rig.settling_time() + pause)
+  for health in [Health.stuck_open, :working] {
+    trial.apply(:health(address, health))
+    for _ in 0..trial.rig.settling_time() {
+      trial.rig.run(1)
+      expect trial.rig.driver.cable_condition() == :sound
+    }
+
+    expect trial.rig.open_switches()
+      == if health == :working { [] } else { [trial.room_at(address)] }
+  }
+}
+
+test "one fault of another kind doesn't get a switch named, even for a slot" {
+  set_time_limit(120s)
+  size: SmallSize = each(1..=4)
+  var running = Trial(size)
+  running.rig.run(running.rig.settling_time() + each(0..2 * size))
+  var faults = List<Event>()
+  for stretch in 0..=size {
+    for cable in [Cable.broken, :shorted] { faults.push(:cable(stretch, cable)) }
+  }
+
+  for room in 1..=size {
+    for health in [Health.mute, :babbling, :dead] { faults.push(:health(room, health)) }
+  }
+
+  for fault in faults {
+    var trial = copy running
+    trial.apply(fault)
+    for _ in 0..trial.rig.settling_time() {
+      trial.rig.run(1)
+      expect trial.rig.open_switches() == []
+    }
+  }
 }
