@@ -37,6 +37,8 @@
     detector.
 17. Smoke that was held back isn't forgotten because its detector went quiet. It shows for as long as
     the room is unreachable and not in alarm, whatever is reset and whatever its mode is by then.
+18. A switch that won't close is named within the settling time if it's the only fault on a ring of
+    two or more, and changes no cable line. Once nothing has changed for that long, no good one is named.
 
 ## Other rules
 - A stretch is blamed for a short only when powering it has tripped that end alone, twice running.
@@ -75,3 +77,5 @@
 - An uncounted caller is asked for its reading as any caller is, and is listed if it answers while it's
   still calling. It's then hushed as a latched fire is, and wakes when those do. Its switch is never
   closed.
+- A switch is named while both ends' passes stop at its detector, and another detector answers. The
+  notice isn't latched, so it goes if a second fault hides that.

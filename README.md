@@ -41,7 +41,7 @@ Answering: 101, 102, 103, 104
 |-|-|
 | `Driver(size, dust_period)` | Makes a driver. The period defaults to 360,000 slots, an hour at 10 ms a slot. |
 | `step()` | Does one slot's work. Call it from a timer, since slots are the driver's only clock. |
-| `statuses()`, `status(address)` | Answering or unreachable, the alarm, the dust correction, the service notice, and whether it's stuck calling. Also its `mode` and `slots_left`, `is_smoke_held_back`, `is_unreachable_after_smoke`, and `has_missed_test` for a test that wasn't passed. |
+| `statuses()`, `status(address)` | Answering or unreachable, the alarm, the dust correction, the service notice, whether it's stuck calling, and `is_switch_stuck_open`. Also its `mode` and `slots_left`, `is_smoke_held_back`, `is_unreachable_after_smoke`, and `has_missed_test` for a test that wasn't passed. |
 | `has_alarm()` | Whether any alarm is latched. |
 | `unknown_callers()` | The addresses beyond `size` that have been found calling since the last full reset, in rising order. |
 | `cable_condition()` | Sound, faulty or still being checked, with the first fault from each end, and any short that's cut out. It's `:tripped` in place of sound while a trip is remembered. |
@@ -115,6 +115,9 @@ Answering: 101, 102, 103, 104
   Once one has lasted for the settling time, which is 32 × (size + 2) slots without noise, the cable
   isn't called sound, whatever other stretches do. It's named too, if all is well between it and one
   end.
+- **Open switches.** If both ends hear a detector and neither hears past it, though others answer, the
+  report says `Switch won't close, needs replacing`. When that's the only fault, it's named within the
+  settling time, and the cable is still called sound. Replace it soon, since one break then loses rooms.
 - **Alarms.** A detector that sees a fire calls during any poll, and is asked in the slot after it's
   heard. Each request says whose call wins, and the last one that was heard goes to the back. So the
   alarm is latched within 5 slots, plus at most 4 for each other detector that's calling, whether it
@@ -143,6 +146,8 @@ Answering: 101, 102, 103, 104
 - A short is only retested when the crew asks. They should ask when rooms beyond it are unreachable,
   since a flicker can get a sound stretch cut out.
 - A break that comes and goes may never be reported.
+- A switch that won't close may go unnamed if there's a second fault, and always does on a ring of
+  one. The cable beside it may then be reported as broken.
 - A cleaned detector's correction falls by itself, which takes a minute or two on 255 detectors. A
   fire that starts then needs up to 60 of smoke, and not 40.
 - The frames, the levels and the 10 ms slot are the package's own, and follow no maker's protocol or
@@ -241,7 +246,7 @@ all. So **`Cable: sound` doesn't prove that there's no break.** On 255 detectors
   slots.
 
 ## What's only tested
-Generated histories mix cable faults, failed and stuck detectors, smoke, dust, noise, both kinds of
+Generated histories mix cable faults, failed and stuck detectors and switches, smoke, dust, noise, both kinds of
 reset and retests, on simulated rings of 1 to 255 detectors. Some also put rooms in and out of both
 modes, and compare them with a plain model in every slot.
 - That a fire's call is heard, and the limits under Alarms in "How it works". The weakest possible
@@ -254,6 +259,7 @@ modes, and compare them with a plain model in every slot.
 - That a steady break is never called sound after the settling time, and is named from a good side,
   while other stretches keep breaking or shorting.
 - That an uncounted caller is listed in time, and that noise alone gets no address listed.
+- That a switch that won't close is named in time, and that no good one stays named.
 - That each correction ends up matching its dust, that every stuck detector that's answering is
   noticed, and that one that's mended loses its notice.
 - That the report's text names the right rooms under each heading and on each side of each fault, and

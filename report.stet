@@ -35,6 +35,7 @@ pub fn for_crew(driver: Driver, rooms: [Text]) -> Text {
   add_modes(edit lines, "Out of service", roll.out_of_service, rooms, driver)
   add_modes(edit lines, "Under test", roll.under_test, rooms, driver)
   add_rooms(edit lines, "Stuck calling, needs replacing", roll.stuck, rooms)
+  add_rooms(edit lines, "Switch won't close, needs replacing", roll.open_switches, rooms)
   add_rooms(edit lines, "Test not passed", roll.missed_tests, rooms)
   add_rooms(edit lines, "Needs cleaning", roll.dirty, rooms)
   add_rooms(edit lines, "Answering", roll.answering, rooms)
@@ -50,6 +51,7 @@ type Roll {
   out_of_service: List<Address> = [],
   under_test: List<Address> = [],
   stuck: List<Address> = [],
+  open_switches: List<Address> = [],
   missed_tests: List<Address> = [],
   dirty: List<Address> = [],
   answering: List<Address> = [],
@@ -70,6 +72,7 @@ fn Roll.of(driver: Driver) -> Roll {
     if status.mode == :out_of_service { roll.out_of_service.push(address) }
     if status.mode is :under_test(_) { roll.under_test.push(address) }
     if status.is_stuck_calling { roll.stuck.push(address) }
+    if status.is_switch_stuck_open { roll.open_switches.push(address) }
     if status.has_missed_test { roll.missed_tests.push(address) }
     if status.needs_service { roll.dirty.push(address) }
     match status.contact {
@@ -90,6 +93,7 @@ spec fn Roll.covers(self, driver: Driver, last: Int) -> Bool {
     and lists(@out_of_service, driver, last, status => status.mode == :out_of_service)
     and lists(@under_test, driver, last, status => status.mode is :under_test(_))
     and lists(@stuck, driver, last, status => status.is_stuck_calling)
+    and lists(@open_switches, driver, last, status => status.is_switch_stuck_open)
     and lists(@missed_tests, driver, last, status => status.has_missed_test)
     and lists(@dirty, driver, last, status => status.needs_service)
     and lists(@answering, driver, last, status => status.contact == :answering)

@@ -50,6 +50,8 @@ pub data Status {
   has_missed_test: Bool = false,
   // It's unreachable with no alarm, and its last reading was at a fire's level and was held back.
   is_unreachable_after_smoke: Bool = false,
+  // It answers both ends, but its switch won't close, so neither can hear past it.
+  is_switch_stuck_open: Bool = false,
 }
 
 // A mode was asked for less than one slot, or for more than `max_mode_slots`.
@@ -387,6 +389,7 @@ pub fn Driver.status(self, address: Address) -> Status {
     is_smoke_held_back: current != :in_service and is_answering and has_unlatched_smoke,
     has_missed_test: known.booking.has_missed_test(@slot),
     is_unreachable_after_smoke: not is_answering and has_unlatched_smoke and known.was_read_in_mode,
+    is_switch_stuck_open: @is_switch_stuck_open(address),
   }
 }
 
@@ -449,6 +452,18 @@ pub fn Driver.silence_limit(self) -> Size { 16 * (@size + 2) }
 
 fn Driver.timing(self) -> Timing {
   Timing { dust_period: @dust_period, silence_limit: @silence_limit() }
+}
+
+// Both ends hear this detector, and neither hears past it. That's also so if all the others are
+// mute, so one of those has to have answered the end on its own side.
+fn Driver.is_switch_stuck_open(self, address: Address) -> Bool {
+  require address <= @size
+
+  from_a = @sweeps[Int(End.a)]
+  from_b = @sweeps[Int(End.b)]
+  from_a.stops_at(@depth_of(:a, address))
+    and from_b.stops_at(@depth_of(:b, address))
+    and (from_a.heard_several_last_pass or from_b.heard_several_last_pass)
 }
 
 fn Driver.start_mode(edit self, address: Address, wanted: Mode, slots: Int) {

@@ -25,10 +25,13 @@ pub type Sweep {
   furthest: Depth = 0,
   furthest_slot: Size = 0,
   furthest_last_pass: Depth? = none,
-  // The same, once two passes in a row agree. A cable can break behind the walk in one pass.
+  // The furthest, once two passes in a row agree. A cable can break behind the walk in one pass.
   pub readonly reach: Depth? = none,
   // When the end last heard that far, on a pass that has finished.
   pub readonly reach_slot: Size = 0,
+  // More than one detector has answered on this pass.
+  heard_several: Bool = false,
+  pub readonly heard_several_last_pass: Bool = false,
   // The stretch that was being powered at the last trip, unless it has since taken power.
   pub readonly suspect: Depth? = none,
   pub readonly short: Depth? = none,
@@ -60,10 +63,16 @@ pub fn Sweep.finding(self, end: End) -> Finding {
   }
 }
 
+// Whether two passes have agreed that this is the furthest detector, and the last one did too.
+pub fn Sweep.stops_at(self, depth: Depth) -> Bool {
+  @reach == depth and @furthest_last_pass == depth
+}
+
 // The end took power, or the detector answered.
 pub fn Sweep.record_success(edit self, slot: Size) {
   claim @blames_no_more_than(old self) and @short == old @short and @expects_power()
 
+  @heard_several = @furthest > 0
   @furthest = @next
   @furthest_slot = slot
   @advance()
@@ -122,6 +131,7 @@ fn Sweep.start_next_pass(edit self) {
   if @furthest_last_pass == @furthest { @reach = @furthest }
   if @furthest >= (@reach else 0) { @reach_slot = @furthest_slot }
   @furthest_last_pass = @furthest
+  @heard_several_last_pass = replace(edit @heard_several, false)
   @next = 1
   @furthest = 0
 }

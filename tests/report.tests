@@ -69,6 +69,35 @@ test "everything at once, with the fire first" {
     """
 }
 
+test "the lines for lost smoke, an unknown caller and an open switch have their places" {
+  var rig = Rig.miscounted(5, 6)
+  for address in [1, 3] { rig.driver.take_out_of_service(address, 6000) }
+  for address in [1, 2, 3, 6] { rig.ring.set_smoke(address, 90) }
+  rig.settle()
+  rig.ring.set_health(3, :mute)
+  rig.settle()
+  expect rig.report().starts_with("""
+    FIRE: 102
+    Smoke, alarm held back: 101
+    Smoke, then unreachable: 103
+    Unknown detector calling: 6
+    Cable: broken between 105 and panel end B
+    """)
+
+  rig = Rig(3)
+  rig.driver.put_under_test(1, 1)
+  rig.ring.set_health(2, :stuck_open)
+  rig.ring.set_health(3, :babbling)
+  rig.settle()
+  expect rig.report() == """
+    Cable: sound
+    Stuck calling, needs replacing: 103
+    Switch won't close, needs replacing: 102
+    Test not passed: 101
+    Answering: 101, 102, 103
+    """
+}
+
 const unlocated = "Cable: tripped by a short that isn't located"
 
 fn Rig.cable_lines(self) -> Text {
@@ -136,6 +165,9 @@ fn expect_a_full_report(rig: Rig) {
   expect rooms_under("FIRE", text) == rig.alarms()
   expect text.starts_with("FIRE") == rig.driver.has_alarm()
   expect rooms_under("Stuck calling, needs replacing", text) == rig.stuck()
+  expect rooms_under("Switch won't close, needs replacing", text)
+    == statuses.filter(status => status.is_switch_stuck_open).map(status => status.address)
+
   expect rooms_under("Needs cleaning", text)
     == statuses.filter(status => status.needs_service).map(status => status.address)
 

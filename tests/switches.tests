@@ -17,6 +17,7 @@ test "a switch that won't close is named until it's mended" {
     Answering: 101, 102, 103, 104, 105, 106
     """
 
+  expect rig.driver.status(address).is_switch_stuck_open
   rig.ring.set_health(address, :working)
   rig.run(256)
   expect rig.report() == "Cable: sound\nAnswering: 101, 102, 103, 104, 105, 106"
