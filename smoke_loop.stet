@@ -96,7 +96,7 @@ pub type Driver {
     }
   }
 
-  claim every address in 1..=@size { not @detectors[address].is_unknown_caller }
+  claim every address in 0..=@size { not @detectors[address].is_unknown_caller }
   claim every known in @detectors { (known.last_answer_slot else 0) <= @slot }
   claim every known in @detectors {
     if known.booking.ends > @slot {
