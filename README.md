@@ -212,9 +212,12 @@ checked reading is one whose answer passed its 16-bit check.
 **Cable**
 
 The driver keeps a record of how far round the ring each end can hear, and judges the cable from
-that. It's only tested that the record matches the cable, and that a short is found and cut out at
-all. So **`Cable: sound` doesn't prove that there's no break.** On 255 detectors, a new one can take
-15 s or more to show. One that comes and goes may never show.
+that. It's only tested that an end stops at the right place, and that a short is found and cut out at
+all. **`Cable: sound` doesn't prove that there's no break.** On 255 detectors, a new one can take 15 s
+or more to show, and one that comes and goes may never show.
+- Once more than 16 × (size + 2) slots have run in which neither end had a checked answer from across a
+  stretch, the cable isn't called sound, whatever else the line did. With a retest in that time, that's
+  only tested.
 - An end only blames a stretch for a short after tripping twice, each time in a slot in which it
   powered that stretch. On real cable, a short elsewhere could flicker in just those slots.
 - Every stretch that an end blames is reported as shorted, and that end never switches power onto it.

@@ -1,7 +1,7 @@
 // Laws about several calls. This file is only here for its proofs, and can't be imported.
 
 import ./cable { Fault, Finding }
-import ./smoke_loop { Driver, Status, caller_of, line_shows_fire }
+import ./smoke_loop { Driver, Status, caller_of, is_heard_across, line_shows_fire }
 import ./wire { Address, DetectorCount, End, Line, Request, Stretch }
 
 // Whatever the driver is doing, and whatever the other end meets, a fire is latched in five slots,
@@ -172,6 +172,32 @@ spec fn has_shown_smoke(address: Address) -> Bool {
   any Line.exchange(_, _) returned currents {
     wire.reading_in(currents.pulses(), address) is some(reading) and reading >= 65
   }
+}
+
+// Once no answer has crossed a stretch for more than 16 × (size + 2) slots, the cable isn't called
+// sound, whatever else the line has done.
+pub fn a_cut_is_never_called_sound(edit driver: Driver, stretch: Stretch, slots: Size) {
+  require stretch <= driver.size
+
+  spec start = (old driver).slot
+  claim if is_cut(stretch) and slots > 16 * (driver.size + 2) {
+    driver.cable_condition() is not :sound | :tripped
+  }
+
+  for passed in 0..slots {
+    invariant driver.slot == start + passed and stretch <= driver.size
+    invariant if is_cut(stretch) {
+      driver.last_heard_across(:a, stretch) <= start
+        and driver.last_heard_across(:b, stretch) <= start
+        and if passed > 16 * (driver.size + 2) { driver.cable_condition() is not :sound | :tripped }
+    }
+
+    driver.step()
+  }
+}
+
+spec fn is_cut(stretch: Stretch) -> Bool {
+  not is_heard_across(:a, stretch) and not is_heard_across(:b, stretch)
 }
 
 // What an end finds when every detector works, and the nearest fault to it is on this stretch.

@@ -104,6 +104,8 @@ pub type Driver {
     }
   }
 
+  claim every walk in @sweeps { walk.is_dated_by(@slot) }
+
   // Only a reset ends an alarm. `reset_alarm` claims that it ends no other room's.
   claim every pub method except [reset_alarms, reset_alarm] {
     @size == old @size and every address in 1..=@size {
@@ -207,6 +209,16 @@ pub fn Driver.step(edit self) uses wire.Line {
 
   claim @blames_only_after_trips(old self, :a) and @blames_only_after_trips(old self, :b)
   claim @forgets_only_when_crossed(old self, :a) and @forgets_only_when_crossed(old self, :b)
+
+  // An end is only taken to have heard across a stretch when it has had an answer from beyond it,
+  // and its reach only stands while such answers keep coming. proved.stet puts those together.
+  claim @records_only_real_crossings(old self, :a) and @records_only_real_crossings(old self, :b)
+  claim every stretch in 0..=@size {
+    if @cable_condition() is :sound | :tripped {
+      @slot - max(@last_heard_across(:a, stretch), @last_heard_across(:b, stretch))
+        <= 16 * (@size + 2)
+    }
+  }
 
   // Every trip that the line shows is remembered, and none is made up.
   claim @has_seen_trip == (old @has_seen_trip or not stays_on(:a) or not stays_on(:b))
@@ -511,6 +523,9 @@ fn Driver.hush_if_unneeded(edit self, end: End, address: Address) {
 }
 
 fn Driver.take_turn(edit self) {
+  proved require every known in @detectors { known.last_answer_slot != @slot }
+
+  claim @records_only_real_crossings(old self, :a) and @records_only_real_crossings(old self, :b)
   claim @has_recorded_answers(old self)
   claim @blames_only_after_trips(old self, :a) and @blames_only_after_trips(old self, :b)
   claim @forgets_only_when_crossed(old self, :a) and @forgets_only_when_crossed(old self, :b)
@@ -522,6 +537,18 @@ fn Driver.take_turn(edit self) {
   claim if (old self).is_powering(old @turn) {
     any Line.exchange(from, _) returned _ { from == old @turn }
   }
+
+  // Whoever is heard is asked next, and goes to the back of that end's order.
+  claim every Line.exchange(from, frame) returned currents {
+    from == old @turn
+      and Request.from_frame(frame)?.first_caller == (old @first_callers)[Int(from)]
+      and if caller_of(frame, currents) is some(heard) {
+        @will_ask(from, heard)
+          and wire.place_from(@first_callers[Int(from)], heard) == wire.max_detectors - 1
+      }
+  }
+
+  claim @first_callers[Int(@turn)] == (old @first_callers)[Int(@turn)]
 
   end = @turn
   @turn = end.other()
@@ -557,6 +584,18 @@ fn Driver.poll(edit self, end: End, address: Address, closes_switch: Bool) -> Bo
   claim @has_recorded_answers(old self)
   claim @forgets_only_when_crossed(old self, :a) and @forgets_only_when_crossed(old self, :b)
   claim @sweeps[Int(end)] == (old @sweeps)[Int(end)]
+  claim every stretch in 0..=@size {
+    @last_heard_across(end.other(), stretch) <= (old self).last_heard_across(end.other(), stretch)
+  }
+
+  claim if result and not (old self).has_just_answered(address) {
+    any Line.exchange(from, frame) returned currents {
+      from == end
+        and Request.from_frame(frame)?.to == address
+        and wire.reading_in(currents.pulses(), address) is not none
+    }
+  }
+
   claim @is_powering(end.other()) == (old self).is_powering(end.other())
   claim @sweeps[Int(end.other())].blames_no_more_than((old @sweeps)[Int(end.other())])
 
@@ -746,6 +785,10 @@ spec fn Driver.stretch_from(self, end: End, depth: Int) -> Int {
   if end == :a { depth } else { @size - depth }
 }
 
+pub spec fn Driver.last_heard_across(self, end: End, stretch: Int) -> Int {
+  @sweeps[Int(end)].last_heard_beyond(if end == :a { stretch } else { @size - stretch })
+}
+
 // An end stops at the short that it blames, unless it can't hear that far.
 spec fn Driver.finding(self, end: End) -> Finding {
   walk = @sweeps[Int(end)]
@@ -825,8 +868,15 @@ spec fn Driver.forgets_only_when_crossed(self, earlier: Driver, end: End) -> Boo
   }
 }
 
+spec fn Driver.records_only_real_crossings(self, earlier: Driver, end: End) -> Bool {
+  every stretch in 0..=@size {
+    @last_heard_across(end, stretch) <= earlier.last_heard_across(end, stretch)
+      or is_heard_across(end.other(), stretch)
+  }
+}
+
 // Whether the other end has just had an answer from this end's side of a stretch.
-spec fn is_heard_across(end: End, stretch: Int) -> Bool {
+pub spec fn is_heard_across(end: End, stretch: Int) -> Bool {
   any Line.exchange(from, frame) returned currents {
     from != end
       and Request.from_frame(frame) is some(request)

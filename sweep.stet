@@ -28,7 +28,7 @@ pub type Sweep {
   // The furthest, once two passes in a row agree. A cable can break behind the walk in one pass.
   pub readonly reach: Depth? = none,
   // When the end last heard that far, on a pass that has finished.
-  pub readonly reach_slot: Size = 0,
+  reach_slot: Size = 0,
   // More than one detector has answered on this pass.
   heard_several: Bool = false,
   pub readonly heard_several_last_pass: Bool = false,
@@ -144,4 +144,16 @@ fn Sweep.stretch_at(self, end: End, depth: Depth) -> Stretch {
 
 pub spec fn Sweep.blames_no_more_than(self, before: Sweep) -> Bool {
   (@suspect is none or @suspect == before.suspect) and (@short is none or @short == before.short)
+}
+
+// The last slot in which, by this record, a detector beyond a depth answered. It's 0 for never.
+pub spec fn Sweep.last_heard_beyond(self, depth: Int) -> Int {
+  max(
+    if @furthest > depth { @furthest_slot } else { 0 },
+    if (@reach else 0) > depth { @reach_slot } else { 0 },
+  )
+}
+
+pub spec fn Sweep.is_dated_by(self, slot: Int) -> Bool {
+  @furthest_slot <= slot and @reach_slot <= slot
 }

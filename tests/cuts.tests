@@ -95,6 +95,7 @@ test "whatever other stretches do, a cut is never called sound, and is named fro
   cut_at: Stretch,
   good_side: End?,
   flickers: Flickers,
+  retest_beat: Pause,
 ) {
   set_time_limit(120s)
   var trial = Trial(size)
@@ -114,6 +115,7 @@ test "whatever other stretches do, a cut is never called sound, and is named fro
       }
     }
 
+    if retest_beat > 0 and slot % retest_beat == 0 { trial.apply(:retest) }
     trial.rig.run(1)
     if slot + 1 < settling_time { continue }
     expect trial.rig.driver.cable_condition() is not :sound
