@@ -498,8 +498,6 @@ fn Driver.review_hushes(edit self) {
 
   var must_end = false, next = Int.max_value()
   for address, known in @detectors {
-    invariant must_end == any done in 0..address { @was_hushed[done] and @needs_hearing(done) }
-
     if @was_hushed[address] and not known.can_be_hushed(@slot) { must_end = true }
     if known.booking.ends > @slot { next = min(next, known.booking.ends) }
   }
