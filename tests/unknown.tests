@@ -1,7 +1,7 @@
 // Detectors that are on the ring, but beyond the driver's count.
 
 import ../simulator { Noise }
-import ../smoke_loop { alarm_slots }
+import ../smoke_loop { Driver, alarm_slots }
 import ../wire { Address, Pulses }
 import ./history { Count, History, Pause, Trial }
 import ./rig { Rig }
@@ -142,4 +142,20 @@ test "stuck ones don't keep a counted detector named after it's mended" (
   trial.apply(:health(room, :working))
   trial.rig.settle()
   expect trial.rig.stuck() == []
+}
+
+test "with every other address calling, all are listed, and the one counted room is still heard" {
+  var rig = Rig.running(255)
+  rig.driver = Driver(1)
+  is_stuck = each(false, true)
+  for address in 2..=255 {
+    if is_stuck { rig.ring.set_health(address, :babbling) } else { rig.ring.set_smoke(address, 90) }
+  }
+
+  rig.run(2000)
+  expect rig.unknown() == List.filled_by(254, index => index + 2)
+  expect not rig.driver.has_alarm() and rig.unreachable() == [] and rig.stuck() == []
+  rig.ring.set_smoke(1, 40)
+  rig.run(alarm_slots)
+  expect rig.alarms() == [1]
 }
