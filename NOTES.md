@@ -70,7 +70,7 @@
   after the last one ended starts out waiting.
 - A room that's in alarm can be tested, and passes as any other does.
 - The last checked reading that shows smoke as held back may be from before the room's mode began.
-  That one raised an alarm, which has been reset, so it doesn't show once the room is unreachable.
+  One that was taken in service has had its alarm, so it doesn't show once the room is unreachable.
 - When a room that was hushed comes back with no alarm, starts a test, or has its own alarm reset
   while it's in service, fires that are already latched call again until they're hushed. Each counts
   as calling in rule 2 meanwhile.

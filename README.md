@@ -153,8 +153,8 @@ Answering: 101, 102, 103, 104
 - The frames, the levels and the 10 ms slot are the package's own, and follow no maker's protocol or
   fire standard. A stuck detector is taken to give way to an earlier call, as any caller does. One
   that jams the call windows is noise, and fires then wait for their routine polls.
-- The driver never closes an uncounted detector's switch, so of several, only the first and the last
-  have power and can be heard.
+- The driver never closes an uncounted detector's switch, so of several, it may only be able to
+  hear the first and the last.
 - A new driver starts with no alarms and no corrections. A detector with 40 or more of dust then
   shows as a fire until it's cleaned.
 
@@ -249,9 +249,10 @@ or more to show, and one that comes and goes may never show.
   slots.
 
 ## What's only tested
-Generated histories mix cable faults, failed and stuck detectors and switches, smoke, dust, noise, both kinds of
-reset and retests, on simulated rings of 1 to 255 detectors. Some also put rooms in and out of both
-modes, and compare them with a plain model in every slot.
+Generated histories mix cable faults, failed and stuck detectors and switches, smoke, dust, noise,
+both kinds of reset and retests, on simulated rings of 1 to 255 detectors. Some give the driver too
+low a count. Some put rooms in and out of both modes, and compare them with a plain model in every
+slot.
 - That a fire's call is heard, and the limits under Alarms in "How it works". The weakest possible
   fire is started at each moment of a history, and timed for as long as its detector has power. The
   delay after a trip or noise has only fixed tests.
@@ -261,7 +262,8 @@ modes, and compare them with a plain model in every slot.
   power, and every detector that can answer is polled.
 - That a steady break is never called sound after the settling time, and is named from a good side,
   while other stretches keep breaking or shorting.
-- That an uncounted caller is listed in time, and that noise alone gets no address listed.
+- That an uncounted caller is listed in time, and that one burst of noise never lists an address that
+  has no detector.
 - That a switch that won't close is named in time, and that no good one stays named.
 - That each correction ends up matching its dust, that every stuck detector that's answering is
   noticed, and that one that's mended loses its notice.

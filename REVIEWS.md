@@ -1,4 +1,6 @@
 # Reviews
+Both reviews' bugs have since been fixed, as have the first one's gap 5 and the second one's gaps 1
+and 2.
 
 ## 2027-01-09, at 21b813b
 
