@@ -239,6 +239,25 @@ pub spec fn Detector.has_followed_dust(
   }
 }
 
+// The most that one slot can do to a record, whether or not a reading came in it. This names no
+// reading, so a proof about many slots needn't search the line's calls for one.
+pub spec fn Detector.can_follow(self, before: Detector, slot: Int, timing: Timing) -> Bool {
+  follows_on = before.last_answer_slot is some(last) and slot - last <= timing.silence_limit
+  @booking.ends == before.booking.ends
+    and (@is_in_alarm == before.is_in_alarm or (@is_in_alarm and not before.is_held_in(slot)))
+    and (if @correction > before.correction {
+      @correction == before.correction + 1
+        and follows_on
+        and slot - (before.high_since else slot) >= timing.dust_period
+        and (@high_since else slot) == slot
+    })
+    and if @high_since is some(since) {
+      (since == slot and not before.is_held_in(slot))
+        or (before.high_since == since
+          and (follows_on or @last_answer_slot == before.last_answer_slot))
+    }
+}
+
 // A detector is stuck after three false calls, and until it's plainly not calling.
 pub spec fn Detector.has_judged_call(
   self,

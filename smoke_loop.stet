@@ -153,6 +153,7 @@ pub fn Driver.step(edit self) uses wire.Line {
   claim Line.feed.calls.size + Line.exchange.calls.size <= 1
 
   claim @has_recorded_answers(old self)
+  claim @can_follow(old self)
   claim before Line.feed(end) { (old @sweeps)[Int(end)].short != 0 }
   claim before Line.exchange(end, frame) {
     Request.from_frame(frame) is some(request) and (old self).may_send(end, request)
@@ -160,27 +161,15 @@ pub fn Driver.step(edit self) uses wire.Line {
 
   // No detector is left holding a level that would keep a fire from calling. The level that's sent
   // still suits the correction afterwards, and one only falls when a request has got through.
-  claim every Line.exchange(_, frame) returned _ {
-    Request.from_frame(frame) is some(request)
-      and request.call_level <= 65 + @detectors[request.to].correction
-  }
+  claim @has_sent_safe_levels()
 
   // A step ends an era just when a detector that was hushed in it has to be heard. Until then, no
   // hush is forgotten.
   claim @era == (old self).next_era()
-  claim (old self).must_end_hushes() or every end: End {
-    if (old @hushes)[Int(end)] is not none { @hushes[Int(end)] is not none }
-  }
-
-  claim (old self).must_end_hushes() or every address: Address {
-    if (old @was_hushed)[address] { @was_hushed[address] }
-  }
+  claim (old self).must_end_hushes() or @has_kept_hushes(old self)
 
   // An address beyond the count is listed just when a checked answer comes from it with its call.
-  claim every address: Address {
-    @is_unknown_caller(address)
-      == ((old self).is_unknown_caller(address) or (address > @size and answers_calling(address)))
-  }
+  claim @has_listed_unknown_callers(old self)
 
   // A caller that's listed, whose fire is latched, or whose alarm is held back with no test
   // waiting, is hushed.
@@ -242,14 +231,28 @@ pub fn Driver.step(edit self) uses wire.Line {
     }
   }
 
+  // The helpers below repeat whatever these claims need of them, so that no proof has to search
+  // their code. An importer has no saved proofs, and would give up on a search that long.
   if @slot >= @next_review { @review_hushes() }
   @slot += 1
-  @check_breaker(:a)
-  @check_breaker(:b)
+  @check_breakers()
   if @call.take() is some(call) { @answer_call(call) } else { @take_turn() }
-  for end in End.all {
-    @sweeps[Int(end)].forget_stale_reach(@slot, @silence_limit())
+
+  // Forgetting a reach can't undo this, so it's shown first.
+  prove @records_only_real_crossings(old self, :a) and @records_only_real_crossings(old self, :b)
+
+  // Any reading of a fire would have ended the wait, so a room that's still waiting gave none.
+  prove every end: End {
+    every address in 1..=@size {
+      if line_shows_fire(end, address, (old @detectors)[address].correction)
+          and @is_waiting_for_fire(old self, address) {
+        @detectors[address].correction == (old @detectors)[address].correction
+          and not (old self).will_ask(end, address)
+      }
+    }
   }
+
+  @forget_stale_reaches()
 }
 
 // Clears every alarm, and the list of unknown callers. A detector that still has smoke raises its
@@ -524,14 +527,17 @@ fn Driver.take_turn(edit self) {
   proved require every known in @detectors { known.last_answer_slot != @slot }
 
   claim @records_only_real_crossings(old self, :a) and @records_only_real_crossings(old self, :b)
-  claim @has_recorded_answers(old self)
+  claim @has_recorded_answers(old self) and @has_listed_unknown_callers(old self)
+  claim @has_sent_safe_levels()
+  claim @can_follow(old self) and @has_kept_hushes(old self)
   claim @blames_only_after_trips(old self, :a) and @blames_only_after_trips(old self, :b)
   claim @forgets_only_when_crossed(old self, :a) and @forgets_only_when_crossed(old self, :b)
   claim every end: End {
     if (old self).is_powering(end) and stays_on(end) { @is_powering(end) }
   }
 
-  claim @turn != old @turn and Line.exchange.calls.size <= 1
+  claim @has_seen_trip == (old @has_seen_trip or not stays_on(:a) or not stays_on(:b))
+  claim @turn != old @turn and Line.feed.calls.size + Line.exchange.calls.size <= 1
   claim if (old self).is_powering(old @turn) {
     any Line.exchange(from, _) returned _ { from == old @turn }
   }
@@ -560,6 +566,13 @@ fn Driver.take_turn(edit self) {
     :ask(depth) => @poll(end, @address_at(end, depth), closes_switch: false)
   }
 
+  // An answer has crossed every stretch between this end and the detector that gave it.
+  prove every stretch in 0..=@size {
+    if has_succeeded and @stretch_from(end, stretch) < @sweeps[Int(end)].next {
+      is_heard_across(end.other(), stretch)
+    }
+  }
+
   has_other_tripped = @has_tripped(end.other())
   is_fed = Line.is_fed(end)
   if has_other_tripped or not is_fed { @has_seen_trip = true }
@@ -573,19 +586,28 @@ fn Driver.take_turn(edit self) {
   } else {
     walk.record_silence()
   }
+
+  // Those are the only stretches whose record can have moved on.
+  prove every stretch in 0..=@size {
+    @last_heard_across(end, stretch) <= (old self).last_heard_across(end, stretch)
+      or (has_succeeded and @stretch_from(end, stretch) < (old @sweeps)[Int(end)].next)
+  }
+
+  // The other end hasn't moved.
+  prove @has_heard_no_more_than(old self, end.other())
 }
 
 // Makes a routine poll and listens for a call. Returns whether the detector answered.
 fn Driver.poll(edit self, end: End, address: Address, closes_switch: Bool) -> Bool {
   require address <= @size
 
-  claim @has_recorded_answers(old self)
+  claim @has_recorded_answers(old self) and @has_listed_unknown_callers(old self)
+  claim @has_sent_safe_levels()
+  claim @can_follow(old self) and @has_kept_hushes(old self)
   claim @forgets_only_when_crossed(old self, :a) and @forgets_only_when_crossed(old self, :b)
   claim @sweeps[Int(end)] == (old @sweeps)[Int(end)]
-  claim every stretch in 0..=@size {
-    @last_heard_across(end.other(), stretch) <= (old self).last_heard_across(end.other(), stretch)
-  }
-
+  claim @first_callers[Int(end.other())] == (old @first_callers)[Int(end.other())]
+  claim @has_heard_no_more_than(old self, end.other())
   claim if result and not (old self).has_just_answered(address) {
     any Line.exchange(from, frame) returned currents {
       from == end
@@ -596,6 +618,19 @@ fn Driver.poll(edit self, end: End, address: Address, closes_switch: Bool) -> Bo
 
   claim @is_powering(end.other()) == (old self).is_powering(end.other())
   claim @sweeps[Int(end.other())].blames_no_more_than((old @sweeps)[Int(end.other())])
+
+  claim Line.exchange.calls.size <= 1 and Line.exchange returned _
+  claim every Line.exchange(from, frame) returned currents {
+    from == end
+      and Request.from_frame(frame) is some(request)
+      and request.to == address
+      and request.closes_switch == closes_switch
+      and request.first_caller == (old @first_callers)[Int(end)]
+      and if caller_of(frame, currents) is some(heard) {
+        @will_ask(end, heard)
+          and wire.place_from(@first_callers[Int(end)], heard) == wire.max_detectors - 1
+      }
+  }
 
   caller = @ask(end, address, closes_switch, @first_callers[Int(end)])
   has_answered = @has_just_answered(address)
@@ -618,7 +653,22 @@ fn Driver.poll(edit self, end: End, address: Address, closes_switch: Bool) -> Bo
 fn Driver.answer_call(edit self, call: Call) {
   proved require not @has_just_answered(call.from)
 
-  claim @has_recorded_answers(old self)
+  claim @has_recorded_answers(old self) and @has_listed_unknown_callers(old self)
+  claim @has_sent_safe_levels()
+  claim @can_follow(old self) and @has_kept_hushes(old self)
+  claim @forgets_only_when_crossed(old self, :a) and @forgets_only_when_crossed(old self, :b)
+  claim @has_heard_no_more_than(old self, :a) and @has_heard_no_more_than(old self, :b)
+  claim every end: End {
+    @is_powering(end) == (old self).is_powering(end)
+      and @sweeps[Int(end)].blames_no_more_than((old @sweeps)[Int(end)])
+  }
+
+  claim Line.exchange.calls.size <= 1 and Line.exchange returned _
+  claim every Line.exchange(from, frame) returned _ {
+    from == call.end and Request.from_frame(frame)?.to == call.from
+  }
+
+  claim if not @needs_hearing(call.from) { @hushes[Int(call.end)] == call.from }
 
   // A stuck caller can drown out every poll of a detector that has been mended. There's no need to
   // hear one again that's listed as stuck or unknown, so its slot listens for the other.
@@ -647,15 +697,26 @@ fn Driver.ask(
   closes_switch: Bool,
   first_caller: Address,
 ) -> Address? {
-  claim @has_recorded_answers(old self)
+  claim @has_recorded_answers(old self) and @has_listed_unknown_callers(old self)
+  claim @has_sent_safe_levels()
+  claim @can_follow(old self)
   claim @forgets_only_when_crossed(old self, :a) and @forgets_only_when_crossed(old self, :b)
   claim every other: Address {
     other == address or @detectors[other] == (old @detectors)[other]
   }
 
-  claim every Line.exchange(_, frame) returned currents {
-    Request.from_frame(frame) is some(request)
+  claim @has_heard_no_more_than(old self, :a) and @has_heard_no_more_than(old self, :b)
+  claim every side: End {
+    @is_powering(side) == (old self).is_powering(side)
+      and @sweeps[Int(side)].blames_no_more_than((old @sweeps)[Int(side)])
+  }
+
+  claim Line.exchange.calls.size <= 1 and Line.exchange returned _
+  claim every Line.exchange(from, frame) returned currents {
+    from == end
+      and Request.from_frame(frame) is some(request)
       and request.to == address
+      and request.closes_switch == closes_switch
       and request.first_caller == first_caller
       and result == caller_of(frame, currents)
   }
@@ -683,10 +744,46 @@ fn Driver.ask(
   caller
 }
 
+fn Driver.check_breakers(edit self) {
+  claim @has_seen_trip == (old @has_seen_trip or not stays_on(:a) or not stays_on(:b))
+  claim @has_heard_no_more_than(old self, :a) and @has_heard_no_more_than(old self, :b)
+  claim every end: End {
+    @sweeps[Int(end)].blames_no_more_than((old @sweeps)[Int(end)])
+      and @sweeps[Int(end)].short == (old @sweeps)[Int(end)].short
+      and if stays_on(end) { @is_powering(end) == (old self).is_powering(end) }
+  }
+
+  claim if @is_powering(:a) { last Line.is_fed(:a) returned true }
+  claim if @is_powering(:b) { last Line.is_fed(:b) returned true }
+
+  @check_breaker(:a)
+  @check_breaker(:b)
+}
+
 fn Driver.check_breaker(edit self, end: End) {
   if @has_tripped(end) {
     @sweeps[Int(end)].record_trip()
     @has_seen_trip = true
+  }
+}
+
+fn Driver.forget_stale_reaches(edit self) {
+  claim every end: End {
+    @is_powering(end) == (old self).is_powering(end)
+      and @sweeps[Int(end)].suspect == (old @sweeps)[Int(end)].suspect
+      and @sweeps[Int(end)].short == (old @sweeps)[Int(end)].short
+  }
+
+  claim @has_heard_no_more_than(old self, :a) and @has_heard_no_more_than(old self, :b)
+  claim every stretch in 0..=@size {
+    if @cable_condition() is :sound | :tripped {
+      @slot - max(@last_heard_across(:a, stretch), @last_heard_across(:b, stretch))
+        <= 16 * (@size + 2)
+    }
+  }
+
+  for end in End.all {
+    @sweeps[Int(end)].forget_stale_reach(@slot, @silence_limit())
   }
 }
 
@@ -714,6 +811,20 @@ pub spec fn Driver.high_since(self, address: Address) -> Size? { @detectors[addr
 
 spec fn Driver.is_unknown_caller(self, address: Int) -> Bool {
   address > @size and @detectors[address].is_unknown_caller
+}
+
+spec fn Driver.has_sent_safe_levels(self) -> Bool {
+  every Line.exchange(_, frame) returned _ {
+    Request.from_frame(frame) is some(request)
+      and request.call_level <= 65 + @detectors[request.to].correction
+  }
+}
+
+spec fn Driver.has_listed_unknown_callers(self, earlier: Driver) -> Bool {
+  every address: Address {
+    @is_unknown_caller(address)
+      == (earlier.is_unknown_caller(address) or (address > @size and answers_calling(address)))
+  }
 }
 
 // Whether this step asked an address, and had a checked answer that came with its own call.
@@ -761,6 +872,24 @@ spec fn Driver.needs_hearing(self, address: Int) -> Bool {
   } else {
     not known.is_in_alarm and not @is_unknown_caller(address)
   }
+}
+
+spec fn Driver.can_follow(self, earlier: Driver) -> Bool {
+  (every address in 1..=@size {
+    @detectors[address].can_follow(earlier.detectors[address], @slot, @timing())
+  })
+    and every address: Address {
+      if earlier.is_unknown_caller(address) { @is_unknown_caller(address) }
+    }
+}
+
+spec fn Driver.has_kept_hushes(self, earlier: Driver) -> Bool {
+  (every end: End {
+    if earlier.hushes[Int(end)] is not none { @hushes[Int(end)] is not none }
+  })
+    and every address: Address {
+      if earlier.was_hushed[address] { @was_hushed[address] }
+    }
 }
 
 spec fn Driver.must_end_hushes(self) -> Bool {
@@ -863,6 +992,12 @@ spec fn Driver.blames_only_after_trips(self, earlier: Driver, end: End) -> Bool 
 spec fn Driver.forgets_only_when_crossed(self, earlier: Driver, end: End) -> Bool {
   if earlier.sweeps[Int(end)].short is some(depth) and @sweeps[Int(end)].short is none {
     is_heard_across(end, @stretch_from(end, depth))
+  }
+}
+
+spec fn Driver.has_heard_no_more_than(self, earlier: Driver, end: End) -> Bool {
+  every stretch in 0..=@size {
+    @last_heard_across(end, stretch) <= earlier.last_heard_across(end, stretch)
   }
 }
 

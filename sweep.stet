@@ -71,6 +71,9 @@ pub fn Sweep.stops_at(self, depth: Depth) -> Bool {
 // The end took power, or the detector answered.
 pub fn Sweep.record_success(edit self, slot: Size) {
   claim @blames_no_more_than(old self) and @short == old @short and @expects_power()
+  claim every depth: Depth {
+    depth < old @next or @last_heard_beyond(depth) <= (old self).last_heard_beyond(depth)
+  }
 
   @heard_several = @furthest > 0
   @furthest = @next
@@ -83,6 +86,7 @@ pub fn Sweep.record_success(edit self, slot: Size) {
 pub fn Sweep.record_silence(edit self) {
   claim @blames_no_more_than(old self) and @short == old @short
   claim if (old self).expects_power() { @expects_power() }
+  claim @has_heard_no_more_than(old self)
 
   if @furthest == @next - 1 and @tries + 1 < max_tries { @tries += 1 } else { @advance() }
 }
@@ -92,6 +96,7 @@ pub fn Sweep.record_silence(edit self) {
 pub fn Sweep.record_trip_on_move(edit self) {
   claim @short == if old @suspect == old @next { old @next } else { old @short }
   claim if @short == old @next { @suspect is none } else { @suspect == old @next }
+  claim @has_heard_no_more_than(old self)
 
   depth = @next
   if @suspect == depth { @short = depth }
@@ -152,6 +157,10 @@ pub spec fn Sweep.last_heard_beyond(self, depth: Int) -> Int {
     if @furthest > depth { @furthest_slot } else { 0 },
     if (@reach else 0) > depth { @reach_slot } else { 0 },
   )
+}
+
+pub spec fn Sweep.has_heard_no_more_than(self, before: Sweep) -> Bool {
+  every depth: Depth { @last_heard_beyond(depth) <= before.last_heard_beyond(depth) }
 }
 
 pub spec fn Sweep.is_dated_by(self, slot: Int) -> Bool {
