@@ -104,6 +104,8 @@ pub fn dust_period_starts_again(edit driver: Driver, address: Address, slots: Si
 
   for passed in 0..slots {
     invariant driver.slot == start + passed and address <= driver.size
+
+    // It hasn't grown so far, since any period that can still run out began after the start.
     invariant slots <= driver.dust_period and driver.status(address).correction <= first
     invariant if driver.high_since(address) is some(since) {
       since > start or driver.status(address).contact == :unreachable
@@ -128,13 +130,20 @@ pub fn a_mode_lasts_as_long_as_was_asked(edit driver: Driver, address: Address, 
   }
 
   for passed in 0..slots {
+    // Each pass is one slot.
     invariant driver.slot == start + passed and address <= driver.size
+
+    // So the time left counts down.
     invariant driver.status(address).slots_left == max(first.slots_left - passed, 0)
+
+    // Until it's gone, no reading changes the alarm.
     invariant if passed <= first.slots_left {
       driver.status(address).is_in_alarm == first.is_in_alarm
     }
 
     invariant if driver.high_since(address) is some(since) { since > start + first.slots_left }
+
+    // A period can only begin once the mode is over, so none has ended yet.
     invariant if passed <= first.slots_left + driver.dust_period {
       driver.status(address).correction <= first.correction
     }
