@@ -3,7 +3,7 @@
 # runs README.md's examples. Adding leaves proofs/found/ behind, so every proof is searched for anew.
 set -eu
 
-package=$(cd "$(dirname "$0")/.." && pwd)
+package=$PWD
 work=$(mktemp -d)
 trap 'rm -rf "$work"' EXIT
 export STET_CACHE="$work/cache"
