@@ -1,11 +1,5 @@
 # Notes
 
-## Open questions
-- Should held-back smoke keep a line between the end of its mode and its room becoming unreachable?
-  If a detector fails just before its mode ends, neither `Smoke, alarm held back` nor `Smoke, then
-  unreachable` applies for up to 16 × (size + 2) slots, which is 41 s on 255 detectors. The smoke is
-  remembered, and shows after that.
-
 ## Rules that must always hold
 1. An alarm only ends by a full reset or a reset of its own room, whatever happens to the cable.
 2. A fire in a room that's in service and that the driver can reach is latched within 5 slots, plus

@@ -145,6 +145,9 @@ Answering: 101, 102, 103, 104
   that was all noise raised a false alarm about every 20 minutes.
 - A short is only retested when the crew asks. They should ask when rooms beyond it are unreachable,
   since a flicker can get a sound stretch cut out.
+- If a detector fails just before its mode ends, its held-back smoke has no line in the report until
+  the room counts as unreachable. That takes 16 × (size + 2) slots of silence, which is 41 s on 255
+  detectors. It then shows as `Smoke, then unreachable`.
 - A break that comes and goes may never be reported.
 - A switch that won't close may go unnamed if there's a second fault, and always does on a ring of
   one. The cable beside it may then be reported as broken.

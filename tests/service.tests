@@ -206,6 +206,31 @@ test "a held-back fire that destroys its detector shows until that answers again
   expect rig.report() == "FIRE: 103\nCable: sound\nAnswering: 101, 102, 103, 104, 105, 106"
 }
 
+test "held-back smoke has no line between the end of its mode and its room becoming unreachable" {
+  var rig = Rig(6)
+  rig.run(500)
+  rig.driver.take_out_of_service(3, 110)
+  rig.ring.set_smoke(3, 200)
+  rig.run(100)
+  rig.ring.set_health(3, :dead)
+  rig.run(11)
+  expect rig.report() == "Cable: sound\nAnswering: 101, 102, 103, 104, 105, 106"
+
+  // README.md gives this length for the wait.
+  var waited = copy rig
+  waited.run(16 * (6 + 2))
+  expect waited.line("Smoke, then unreachable") == "Smoke, then unreachable: 103"
+
+  rig.run(200)
+  expect rig.report() == """
+    Smoke, then unreachable: 103
+    Cable: broken, or a detector has failed, between 102 and 103
+    Cable: broken, or a detector has failed, between 103 and 104
+    Unreachable: 103
+    Answering: 101, 102, 104, 105, 106
+    """
+}
+
 test "smoke that had cleared before the detector failed leaves no sign" {
   var rig = with_held_back_fire()
   rig.ring.set_smoke(3, 0)
