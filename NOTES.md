@@ -33,6 +33,7 @@
     the room is unreachable and not in alarm, whatever is reset and whatever its mode is by then.
 18. A switch that won't close is named within the settling time if it's the only fault on a ring of
     two or more, and changes no cable line. Once nothing has changed for that long, no good one is named.
+19. A new program can add the package and prove all its claims, with no saved proofs or cache.
 
 ## Other rules
 - A stretch is blamed for a short only when powering it has tripped that end alone, twice running.

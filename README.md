@@ -11,7 +11,8 @@ a real building.
 Detectors are numbered from 1 in cable order, and stretch k follows detector k.
 
 ## Using it
-Add the package to your program with `stet add PATH/TO/THIS/FOLDER hotel/smoke_loop`.
+Add the package to your program with `stet add PATH/TO/THIS/FOLDER hotel/smoke_loop`. To confirm
+what's proved, run `stet prove deps` there.
 
 ```stet
 import hotel/smoke_loop { Driver }
@@ -277,3 +278,16 @@ slot.
 ## What's checked at run time
 An address has to be installed, a size or a dust period has to be in range, and the report needs one
 room name for each detector. A call that breaks one of these panics.
+
+## Checking that others can add it
+A program that adds the package doesn't get proofs/found/ or your cache, so `stet prove` can pass here
+and fail there. After a change, run `stet test --scripts`, as CI does. It includes these two scripts,
+which you can also run by name from this folder. Each starts with an empty cache.
+
+| Script | What it does |
+|-|-|
+| `test/new_program.sh` | Adds the package to a new program, runs `stet prove deps` there, and checks that both examples above print what's shown. It takes about 45 s. |
+| `test/prove_unaided.sh` | Proves every claim with no saved proofs and no longer search. It takes about 20 s. |
+
+If either says that a claim isn't proved, shorten that proof with a step or a claim on a helper.
+`--thorough` would only find it for this folder.
