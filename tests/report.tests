@@ -1,4 +1,5 @@
 import ../report
+import ../smoke_loop { Driver }
 import ../wire { Line, Stretch }
 import ./history { Dust, History, ShortPeriod, SmallSize, Trial }
 import ./rig { Rig }
@@ -48,6 +49,38 @@ test "both of two stuck detectors are named, until one goes silent" {
     Unreachable: 105
     Stuck calling, needs replacing: 103
     Answering: 101, 102, 103, 104, 106
+    """
+}
+
+test "every heading of the report is in its place" {
+  var rig = Rig(9)
+  rig.run(500)
+  rig.driver = Driver(8, 10)
+  rig.ring.set_dust(7, 22)
+  rig.run(1000)
+  rig.driver.put_under_test(6, 1)
+  rig.driver.take_out_of_service(2, 360_000)
+  rig.driver.put_under_test(3, 30_000)
+  for address in [1, 2, 3, 9] { rig.ring.set_smoke(address, 90) }
+  rig.run(500)
+  rig.ring.set_health(3, :mute)
+  rig.ring.set_health(4, :stuck_open)
+  rig.ring.set_health(5, :babbling)
+  rig.run(1000)
+  expect rig.report() == """
+    FIRE: 101
+    Smoke, alarm held back: 102
+    Smoke, then unreachable: 103
+    Unknown detector calling: 9
+    Cable: sound
+    Unreachable: 103
+    Out of service: 102 (60 min)
+    Under test: 103 (passed, 5 min)
+    Stuck calling, needs replacing: 105
+    Switch won't close, needs replacing: 104
+    Test not passed: 106
+    Needs cleaning: 107
+    Answering: 101, 102, 104, 105, 106, 107, 108
     """
 }
 

@@ -152,6 +152,19 @@ test "out of service, a correction doesn't grow, but cleaning still lowers it" {
   expect rig.driver.status(2).correction == 0 and not rig.report().contains("Needs cleaning")
 }
 
+test "heavy dust from building work is a fire when the room comes back, and is never corrected" {
+  var rig = Rig(4, 200)
+  rig.run(500)
+  rig.driver.take_out_of_service(2, 1000)
+  rig.ring.set_dust(2, 45)
+  for slots in [1005, 10_000] {
+    rig.run(slots)
+    expect rig.report() == "FIRE: 102\nCable: sound\nAnswering: 101, 102, 103, 104"
+  }
+
+  expect rig.driver.status(2).correction == 0
+}
+
 test "a dust period starts again after the shortest time out, but not if the room never left" {
   var rig = Rig(4, 200)
   rig.ring.set_dust(2, 5)

@@ -30,6 +30,40 @@ test "a good switch isn't named because the detectors on each side of it are mut
   expect rig.report() == "Cable: sound\nUnreachable: 101, 103\nAnswering: 102"
 }
 
+test "a break loses the rooms between it and an open switch, which is named once that's mended" {
+  var rig = Rig(6)
+  rig.run(500)
+  rig.ring.set_health(2, :stuck_open)
+  rig.run(500)
+  rig.ring.set_cable(4, :broken)
+  rig.run(500)
+  expect rig.report() == """
+    Cable: broken, or a detector has failed, between 102 and 103
+    Cable: broken, or a detector has failed, between 104 and 105
+    Unreachable: 103, 104
+    Answering: 101, 102, 105, 106
+    """
+
+  rig.ring.set_cable(4, :sound)
+  rig.run(500)
+  expect rig.report() == """
+    Cable: sound
+    Switch won't close, needs replacing: 102
+    Answering: 101, 102, 103, 104, 105, 106
+    """
+}
+
+test "two open switches side by side look like a break between them" {
+  var rig = Rig(6)
+  rig.run(500)
+  for address in [3, 4] { rig.ring.set_health(address, :stuck_open) }
+  rig.run(500)
+  expect rig.report() == """
+    Cable: broken between 103 and 104
+    Answering: 101, 102, 103, 104, 105, 106
+    """
+}
+
 // On a ring of one, there's nothing beyond the switch to hear.
 type TwoOrMore = Int where 2 <= it <= 255
 

@@ -36,6 +36,24 @@ test "a fire beyond the count is listed until a full reset, and again if it's st
   expect rig.report() == quiet
 }
 
+test "of three callers, the first and the last are listed, and one room's reset leaves them" {
+  var rig = Rig.miscounted(4, 7)
+  smoky = [2, 5, 6, 7]
+  quiet = "Cable: broken between 104 and panel end B\nAnswering: 101, 102, 103, 104"
+  calling = "Unknown detector calling: 5, 7\n{quiet}"
+  rig.run(500)
+  for address in smoky { rig.ring.set_smoke(address, 90) }
+  rig.run(500)
+  expect rig.report() == "FIRE: 102\n{calling}"
+  for address in smoky { rig.ring.set_smoke(address, 0) }
+  rig.run(100)
+  rig.driver.reset_alarm(2)
+  rig.run(100)
+  expect rig.report() == calling
+  rig.driver.reset_alarms()
+  expect rig.report() == quiet
+}
+
 fn Trial.uncounted(self) -> List<Int> {
   List.filled_by(@size - @rig.driver.size, index => @rig.driver.size + 1 + index)
 }
