@@ -25,7 +25,7 @@ pub fn Condition.faults(self) -> List<Fault> {
   }
 }
 
-// How one end's walk finishes.
+// How one end's sweep finishes.
 internal type Finding =
   | searching
   | short_at(Stretch)

@@ -241,7 +241,12 @@ pub spec fn Detector.has_followed_dust(
 
 // The most that one slot can do to a record, whether or not a reading came in it. This names no
 // reading, so a proof about many slots needn't search the line's calls for one.
-pub spec fn Detector.can_follow(self, before: Detector, slot: Int, timing: Timing) -> Bool {
+pub spec fn Detector.has_changed_by_one_slot_at_most(
+  self,
+  before: Detector,
+  slot: Int,
+  timing: Timing,
+) -> Bool {
   follows_on = before.last_answer_slot is some(last) and slot - last <= timing.silence_limit
   @booking.ends == before.booking.ends
     and (@is_in_alarm == before.is_in_alarm or (@is_in_alarm and not before.is_held_in(slot)))

@@ -1,7 +1,7 @@
 // Laws about several calls. This file is only here for its proofs, and can't be imported.
 
 import ./cable { Fault, Finding }
-import ./smoke_loop { Driver, Status, caller_of, is_heard_across, line_shows_fire }
+import ./smoke_loop { Driver, Status, caller_of, hears_across, line_shows_fire }
 import ./wire { Address, DetectorCount, End, Line, Request, Stretch }
 
 // Whatever the driver is doing, and whatever the other end meets, a fire is latched in five slots,
@@ -206,7 +206,7 @@ pub fn a_cut_is_never_called_sound(edit driver: Driver, stretch: Stretch, slots:
 }
 
 spec fn is_cut(stretch: Stretch) -> Bool {
-  not is_heard_across(:a, stretch) and not is_heard_across(:b, stretch)
+  not hears_across(:a, stretch) and not hears_across(:b, stretch)
 }
 
 // What an end finds when every detector works, and the nearest fault to it is on this stretch.

@@ -104,7 +104,7 @@ pub type Driver {
     }
   }
 
-  claim every walk in @sweeps { walk.is_dated_by(@slot) }
+  claim every sweep in @sweeps { sweep.is_dated_by(@slot) }
 
   // Only a reset ends an alarm. `reset_alarm` claims that it ends no other room's.
   claim every pub method except [reset_alarms, reset_alarm] {
@@ -153,7 +153,7 @@ pub fn Driver.step(edit self) uses wire.Line {
   claim Line.feed.calls.size + Line.exchange.calls.size <= 1
 
   claim @has_recorded_answers(old self)
-  claim @can_follow(old self)
+  claim @has_changed_by_one_slot_at_most(old self)
   claim before Line.feed(end) { (old @sweeps)[Int(end)].short != 0 }
   claim before Line.exchange(end, frame) {
     Request.from_frame(frame) is some(request) and (old self).may_send(end, request)
@@ -305,9 +305,9 @@ pub fn Driver.reset_alarm(edit self, address: Address) {
 // If one is still there, its half of the ring loses power twice while it's bracketed again.
 pub fn Driver.retest_shorts(edit self) {
   claim identical(self, Driver { ..old self, sweeps: @sweeps, has_seen_trip: false })
-  claim every walk in @sweeps { walk.short is none }
+  claim every sweep in @sweeps { sweep.short is none }
 
-  for edit walk in @sweeps { walk.forget_short() }
+  for edit sweep in @sweeps { sweep.forget_short() }
   @has_seen_trip = false
 }
 
@@ -529,7 +529,7 @@ fn Driver.take_turn(edit self) {
   claim @records_only_real_crossings(old self, :a) and @records_only_real_crossings(old self, :b)
   claim @has_recorded_answers(old self) and @has_listed_unknown_callers(old self)
   claim @has_sent_safe_levels()
-  claim @can_follow(old self) and @has_kept_hushes(old self)
+  claim @has_changed_by_one_slot_at_most(old self) and @has_kept_hushes(old self)
   claim @blames_only_after_trips(old self, :a) and @blames_only_after_trips(old self, :b)
   claim @forgets_only_when_crossed(old self, :a) and @forgets_only_when_crossed(old self, :b)
   claim every end: End {
@@ -569,7 +569,7 @@ fn Driver.take_turn(edit self) {
   // An answer has crossed every stretch between this end and the detector that gave it.
   prove every stretch in 0..=@size {
     if has_succeeded and @stretch_from(end, stretch) < @sweeps[Int(end)].next {
-      is_heard_across(end.other(), stretch)
+      hears_across(end, stretch)
     }
   }
 
@@ -577,14 +577,14 @@ fn Driver.take_turn(edit self) {
   is_fed = Line.is_fed(end)
   if has_other_tripped or not is_fed { @has_seen_trip = true }
 
-  edit walk = @sweeps[Int(end)]
+  edit sweep = @sweeps[Int(end)]
   if not is_fed {
     // If both ends tripped then they were joined, and the short could be anywhere.
-    if has_other_tripped { walk.record_trip() } else { walk.record_trip_on_move() }
+    if has_other_tripped { sweep.record_trip() } else { sweep.record_trip_on_move() }
   } else if has_succeeded {
-    walk.record_success(@slot)
+    sweep.record_success(@slot)
   } else {
-    walk.record_silence()
+    sweep.record_silence()
   }
 
   // Those are the only stretches whose record can have moved on.
@@ -603,7 +603,7 @@ fn Driver.poll(edit self, end: End, address: Address, closes_switch: Bool) -> Bo
 
   claim @has_recorded_answers(old self) and @has_listed_unknown_callers(old self)
   claim @has_sent_safe_levels()
-  claim @can_follow(old self) and @has_kept_hushes(old self)
+  claim @has_changed_by_one_slot_at_most(old self) and @has_kept_hushes(old self)
   claim @forgets_only_when_crossed(old self, :a) and @forgets_only_when_crossed(old self, :b)
   claim @sweeps[Int(end)] == (old @sweeps)[Int(end)]
   claim @first_callers[Int(end.other())] == (old @first_callers)[Int(end.other())]
@@ -655,7 +655,7 @@ fn Driver.answer_call(edit self, call: Call) {
 
   claim @has_recorded_answers(old self) and @has_listed_unknown_callers(old self)
   claim @has_sent_safe_levels()
-  claim @can_follow(old self) and @has_kept_hushes(old self)
+  claim @has_changed_by_one_slot_at_most(old self) and @has_kept_hushes(old self)
   claim @forgets_only_when_crossed(old self, :a) and @forgets_only_when_crossed(old self, :b)
   claim @has_heard_no_more_than(old self, :a) and @has_heard_no_more_than(old self, :b)
   claim every end: End {
@@ -699,7 +699,7 @@ fn Driver.ask(
 ) -> Address? {
   claim @has_recorded_answers(old self) and @has_listed_unknown_callers(old self)
   claim @has_sent_safe_levels()
-  claim @can_follow(old self)
+  claim @has_changed_by_one_slot_at_most(old self)
   claim @forgets_only_when_crossed(old self, :a) and @forgets_only_when_crossed(old self, :b)
   claim every other: Address {
     other == address or @detectors[other] == (old @detectors)[other]
@@ -874,9 +874,13 @@ spec fn Driver.needs_hearing(self, address: Int) -> Bool {
   }
 }
 
-spec fn Driver.can_follow(self, earlier: Driver) -> Bool {
+spec fn Driver.has_changed_by_one_slot_at_most(self, earlier: Driver) -> Bool {
   (every address in 1..=@size {
-    @detectors[address].can_follow(earlier.detectors[address], @slot, @timing())
+    @detectors[address].has_changed_by_one_slot_at_most(
+      earlier.detectors[address],
+      @slot,
+      @timing(),
+    )
   })
     and every address: Address {
       if earlier.is_unknown_caller(address) { @is_unknown_caller(address) }
@@ -912,23 +916,24 @@ spec fn Driver.stretch_from(self, end: End, depth: Int) -> Int {
   if end == :a { depth } else { @size - depth }
 }
 
+// The last slot in which, by its record, this end heard across a stretch. It's 0 for never.
 pub spec fn Driver.last_heard_across(self, end: End, stretch: Int) -> Int {
   @sweeps[Int(end)].last_heard_beyond(if end == :a { stretch } else { @size - stretch })
 }
 
 // An end stops at the short that it blames, unless it can't hear that far.
 spec fn Driver.finding(self, end: End) -> Finding {
-  walk = @sweeps[Int(end)]
-  if walk.short is some(short) and not (walk.reach is some(heard) and heard < short) {
+  sweep = @sweeps[Int(end)]
+  if sweep.short is some(short) and not (sweep.reach is some(heard) and heard < short) {
     return :short_at(@stretch_from(end, short))
   }
 
-  match walk.reach {
+  match sweep.reach {
     none => :searching
     some(reach) if reach == @size => :far_end_at(@stretch_from(end, reach))
     some(reach) => :silence_at(
       @stretch_from(end, reach),
-      if walk.short is some(short) { @stretch_from(end, short) } else { none },
+      if sweep.short is some(short) { @stretch_from(end, short) } else { none },
     )
   }
 }
@@ -991,7 +996,7 @@ spec fn Driver.blames_only_after_trips(self, earlier: Driver, end: End) -> Bool 
 // A step only forgets a short when the other end hears a detector across it.
 spec fn Driver.forgets_only_when_crossed(self, earlier: Driver, end: End) -> Bool {
   if earlier.sweeps[Int(end)].short is some(depth) and @sweeps[Int(end)].short is none {
-    is_heard_across(end, @stretch_from(end, depth))
+    hears_across(end.other(), @stretch_from(end, depth))
   }
 }
 
@@ -1004,19 +1009,23 @@ spec fn Driver.has_heard_no_more_than(self, earlier: Driver, end: End) -> Bool {
 spec fn Driver.records_only_real_crossings(self, earlier: Driver, end: End) -> Bool {
   every stretch in 0..=@size {
     @last_heard_across(end, stretch) <= earlier.last_heard_across(end, stretch)
-      or is_heard_across(end.other(), stretch)
+      or hears_across(end, stretch)
   }
 }
 
-// Whether the other end has just had an answer from this end's side of a stretch.
-pub spec fn is_heard_across(end: End, stretch: Int) -> Bool {
+// Whether this end has just had a checked answer from beyond a stretch.
+pub spec fn hears_across(end: End, stretch: Int) -> Bool {
   any Line.exchange(from, frame) returned currents {
-    from != end
+    from == end
       and Request.from_frame(frame) is some(request)
       and wire.reading_in(currents.pulses(), request.to) is not none
-      and if end == :a { request.to <= stretch } else { request.to > stretch }
+      and if end == :a { request.to > stretch } else { request.to <= stretch }
   }
 }
+
+// Use `hears_across`, whose `end` is the one that hears. This is only kept so that other programs'
+// claims still build and mean the same.
+pub spec fn is_heard_across(end: End, stretch: Int) -> Bool { hears_across(end.other(), stretch) }
 
 // Whether this step powered the stretch, and then found the end's breaker tripped.
 spec fn trips_on(end: End, stretch: Int, is_at_terminal: Bool) -> Bool {

@@ -1,5 +1,5 @@
-// One end's walk around the ring, which it repeats forever. It asks each detector in turn for its
-// reading and has it close its switch, so the same walk powers the ring up, polls it, and takes
+// One end's sweep around the ring, which it repeats forever. It asks each detector in turn for its
+// reading and has it close its switch, so the same sweep powers the ring up, polls it, and takes
 // back whatever has been mended.
 //
 // It also brackets a short. A trip opens every switch, so the next pass powers one more stretch in
@@ -25,7 +25,7 @@ pub type Sweep {
   furthest: Depth = 0,
   furthest_slot: Size = 0,
   furthest_last_pass: Depth? = none,
-  // The furthest, once two passes in a row agree. A cable can break behind the walk in one pass.
+  // The furthest, once two passes in a row agree. A cable can break behind the sweep in one pass.
   pub readonly reach: Depth? = none,
   // When the end last heard that far, on a pass that has finished.
   reach_slot: Size = 0,
@@ -75,13 +75,14 @@ pub fn Sweep.record_success(edit self, slot: Size) {
     depth < old @next or @last_heard_beyond(depth) <= (old self).last_heard_beyond(depth)
   }
 
-  @heard_several = @furthest > 0
-  @furthest = @next
+  // Answers come in order, so if another came on this pass, it was the furthest until now.
+  previous = replace(edit @furthest, @next)
+  @heard_several = previous > 0
   @furthest_slot = slot
   @advance()
 }
 
-// The walk goes on past a silent detector, whose switch may still be closed. Only the first of a
+// The sweep goes on past a silent detector, whose switch may still be closed. Only the first of a
 // run is tried again, since the rest are most likely cut off.
 pub fn Sweep.record_silence(edit self) {
   claim @blames_no_more_than(old self) and @short == old @short
@@ -107,7 +108,7 @@ pub fn Sweep.record_trip_on_move(edit self) {
 // The end lost its power, so every switch that it had closed is open.
 pub fn Sweep.record_trip(edit self) { self = Sweep { size: @size, short: @short } }
 
-// Lets the walk close onto the stretch that it had blamed.
+// Lets the sweep close onto the stretch that it had blamed.
 pub fn Sweep.forget_short(edit self) {
   if @short is none { return }
   @short = none
@@ -115,8 +116,8 @@ pub fn Sweep.forget_short(edit self) {
   @reach = none
 }
 
-// Passes may never agree again, as when a loose joint keeps taking the power from part of the walk.
-// So a reach only stands for as long as the end goes on hearing that far.
+// Passes may never agree again, as when a loose joint keeps taking the power from part of the
+// sweep. So a reach only stands for as long as the end goes on hearing that far.
 pub fn Sweep.forget_stale_reach(edit self, slot: Size, silence_limit: Size) {
   if (@reach else 0) > 0 and slot - @reach_slot > silence_limit { @reach = none }
 }
