@@ -1,4 +1,4 @@
-// What the driver knows about one detector, and how it judges that detector's readings.
+// What the driver knows about one room's detector, and how it judges that detector's readings.
 //
 // Dust and smoke both raise a reading, and only their speed tells them apart. So the correction for
 // dust creeps up, comes down quickly, and has a cap that even the slowest fire gets past.
@@ -13,6 +13,9 @@ pub const clean_reading = 25
 
 // A fire is this much above a clean reading and the correction.
 pub const alarm_smoke = 40
+
+// The lowest reading that's a fire at a detector with no correction.
+pub const clean_alarm_level: u8 = clean_reading + alarm_smoke
 
 pub const correction_cap = 20
 
@@ -52,8 +55,6 @@ pub type Detector {
   // It wasn't heard when it was last listened for, and hasn't made a false call since.
   pub readonly was_missed: Bool = false,
   pub readonly booking: Booking = Booking.new(),
-  // It's beyond the driver's count, and has been found calling since the last full reset.
-  pub readonly is_unknown_caller: Bool = false,
 }
   claim if @is_in_alarm { @high_since is none }
   claim if @correction == correction_cap { @needs_service }
@@ -61,7 +62,7 @@ pub type Detector {
 pub fn Detector.new() -> Detector { Detector {} }
 
 // The lowest reading that's a fire.
-pub fn Detector.alarm_level(self) -> u8 { u8(clean_reading + @correction + alarm_smoke) }
+pub fn Detector.alarm_level(self) -> u8 { clean_alarm_level + u8(@correction) }
 
 // The reading at which the detector is told to call. This comes down one poll before the correction
 // does, or a fire at the new alarm level would have to wait for a routine poll.
@@ -75,7 +76,7 @@ pub fn Detector.is_answering(self, slot: Size, timing: Timing) -> Bool {
 // heard until it's passed, even if the room is in alarm.
 pub fn Detector.can_be_hushed(self, slot: Size) -> Bool {
   match @booking.mode_at(slot) {
-    :in_service => @is_in_alarm or @is_unknown_caller
+    :in_service => @is_in_alarm
     :out_of_service | :under_test(:passed) => true
     :under_test(:waiting) => false
   }
@@ -101,13 +102,6 @@ pub fn Detector.record_reading(edit self, reading: u8, slot: Size, timing: Timin
   }
 
   @track_dust(reading, slot, timing.dust_period, is_in_service)
-}
-
-// Takes note of an answer from beyond the driver's count. It's in no room, so its reading isn't
-// judged.
-pub fn Detector.record_unknown_answer(edit self, slot: Size, is_calling: Bool) {
-  @last_answer_slot = slot
-  if is_calling { @is_unknown_caller = true }
 }
 
 // Takes note of who was calling as this detector answered a request.
@@ -144,7 +138,6 @@ pub fn Detector.reset_alarm(edit self) {
   claim @is_reset_of(old self)
 
   @is_in_alarm = false
-  @is_unknown_caller = false
 }
 
 pub fn Detector.start_mode(edit self, mode: Mode, slots: ModeSlots, slot: Size) {
@@ -287,7 +280,7 @@ pub spec fn Detector.has_been_listened_for(self, before: Detector, is_heard: Boo
 }
 
 pub spec fn Detector.is_reset_of(self, before: Detector) -> Bool {
-  self == Detector { ..before, is_in_alarm: false, is_unknown_caller: false }
+  self == Detector { ..before, is_in_alarm: false }
 }
 
 pub spec fn Detector.has_only_changed_mode(self, before: Detector) -> Bool {

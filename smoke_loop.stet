@@ -6,6 +6,7 @@ pub module
 
 must only panic explicitly
 
+import ./address_set { AddressSet }
 import ./cable { Condition, Fault, Finding }
 import ./detector { Detector, Timing }
 import ./mode { ModeSlots }
@@ -61,13 +62,18 @@ pub data TimeRefused { slots: Int }
 // poll, any call of its own was drowned out.
 type Call { end: End, from: Address, drowned: Address? }
 
+// What came back from one request: whether its detector gave a checked answer, and who was calling.
+type Reply { has_answered: Bool, caller: Address? }
+
 pub type Driver {
   pub readonly size: DetectorCount,
   pub readonly dust_period: DustPeriod,
   // How many slots have passed. This is the driver's only clock.
   pub readonly slot: Size = 0,
-  // These are indexed by address, so the first is unused. Any beyond the count may call too.
+  // Each room's, by address. The first is unused, and so are any beyond the count.
   detectors: [Detector; wire.max_detectors + 1] = [Detector.new(); wire.max_detectors + 1],
+  // The addresses beyond the count that have been found calling since the last full reset.
+  unknown: AddressSet = AddressSet.new(),
   sweeps: [Sweep; 2],
   // A breaker has been seen to trip since the last retest.
   has_seen_trip: Bool = false,
@@ -89,14 +95,13 @@ pub type Driver {
     if hush is some(address) { @was_hushed[address] }
   }
 
-  claim every address in 0..=wire.max_detectors {
+  claim every address: Address {
     if @was_hushed[address] {
       (@hushes[0] is not none or @hushes[1] is not none)
-        and (@slot >= @next_review or @detectors[address].can_be_hushed(@slot))
+        and (@slot >= @next_review or @can_be_hushed(address))
     }
   }
 
-  claim every address in 0..=@size { not @detectors[address].is_unknown_caller }
   claim every known in @detectors { (known.last_answer_slot else 0) <= @slot }
   claim every known in @detectors {
     if known.booking.ends > @slot {
@@ -261,6 +266,7 @@ pub fn Driver.reset_alarms(edit self) {
   claim identical(self, Driver {
     ..old self,
     detectors: @detectors,
+    unknown: @unknown,
     hushes: @hushes,
     was_hushed: @was_hushed,
     era: @era,
@@ -274,6 +280,7 @@ pub fn Driver.reset_alarms(edit self) {
 
   @end_hushes()
   for edit known in @detectors { known.reset_alarm() }
+  @unknown = AddressSet.new()
 }
 
 // Clears one room's alarm, and leaves the others on. If the room still has smoke, it raises its
@@ -422,7 +429,7 @@ pub fn Driver.unknown_callers(self) -> List<Address> {
 
   var callers = List<Address>()
   for address in @size + 1..wire.max_detectors + 1 {
-    if @detectors[address].is_unknown_caller { callers.push(address) }
+    if @unknown.has(address) { callers.push(address) }
   }
 
   callers
@@ -501,7 +508,7 @@ fn Driver.review_hushes(edit self) {
 
   var must_end = false, next = Int.max_value()
   for address, known in @detectors {
-    if @was_hushed[address] and not known.can_be_hushed(@slot) { must_end = true }
+    if address > 0 and @was_hushed[address] and not @can_be_hushed(address) { must_end = true }
     if known.booking.ends > @slot { next = min(next, known.booking.ends) }
   }
 
@@ -516,16 +523,19 @@ fn Driver.end_hushes(edit self) {
   @was_hushed = [false; wire.max_detectors + 1]
 }
 
+// An address beyond the count has nothing more to tell once it's listed.
+fn Driver.can_be_hushed(self, address: Address) -> Bool {
+  if address > @size { @unknown.has(address) } else { @detectors[address].can_be_hushed(@slot) }
+}
+
 fn Driver.hush_if_unneeded(edit self, end: End, address: Address) {
-  if @detectors[address].can_be_hushed(@slot) {
+  if @can_be_hushed(address) {
     @hushes[Int(end)] = address
     @was_hushed[address] = true
   }
 }
 
 fn Driver.take_turn(edit self) {
-  proved require every known in @detectors { known.last_answer_slot != @slot }
-
   claim @records_only_real_crossings(old self, :a) and @records_only_real_crossings(old self, :b)
   claim @has_recorded_answers(old self) and @has_listed_unknown_callers(old self)
   claim @has_sent_safe_levels()
@@ -608,7 +618,7 @@ fn Driver.poll(edit self, end: End, address: Address, closes_switch: Bool) -> Bo
   claim @sweeps[Int(end)] == (old @sweeps)[Int(end)]
   claim @first_callers[Int(end.other())] == (old @first_callers)[Int(end.other())]
   claim @has_heard_no_more_than(old self, end.other())
-  claim if result and not (old self).has_just_answered(address) {
+  claim if result {
     any Line.exchange(from, frame) returned currents {
       from == end
         and Request.from_frame(frame)?.to == address
@@ -632,27 +642,23 @@ fn Driver.poll(edit self, end: End, address: Address, closes_switch: Bool) -> Bo
       }
   }
 
-  caller = @ask(end, address, closes_switch, @first_callers[Int(end)])
-  has_answered = @has_just_answered(address)
-
-  if caller is some(from) {
+  reply = @ask(end, address, closes_switch, @first_callers[Int(end)])
+  if reply.caller is some(from) {
     @first_callers[Int(end)] = if from > 1 { from - 1 } else { wire.max_detectors }
     @call = Call {
       end,
       from,
-      drowned: if has_answered and address != from { address } else { none },
+      drowned: if reply.has_answered and address != from { address } else { none },
     }
 
     // One that can be hushed already is still asked, to see whether it obeys.
     @hush_if_unneeded(end, from)
   }
 
-  has_answered
+  reply.has_answered
 }
 
 fn Driver.answer_call(edit self, call: Call) {
-  proved require not @has_just_answered(call.from)
-
   claim @has_recorded_answers(old self) and @has_listed_unknown_callers(old self)
   claim @has_sent_safe_levels()
   claim @has_changed_by_one_slot_at_most(old self) and @has_kept_hushes(old self)
@@ -672,12 +678,17 @@ fn Driver.answer_call(edit self, call: Call) {
 
   // A stuck caller can drown out every poll of a detector that has been mended. There's no need to
   // hear one again that's listed as stuck or unknown, so its slot listens for the other.
-  is_listed = @detectors[call.from].is_stuck_calling() or @detectors[call.from].is_unknown_caller
+  is_listed = if call.from > @size {
+    @unknown.has(call.from)
+  } else {
+    @detectors[call.from].is_stuck_calling()
+  }
+
   first_caller = if is_listed { call.drowned else call.from } else { call.from }
 
-  caller = @ask(call.end, call.from, closes_switch: false, first_caller: first_caller)
-  if first_caller != call.from and @has_just_answered(call.from) {
-    @detectors[first_caller].record_listening(is_heard: caller == first_caller)
+  reply = @ask(call.end, call.from, closes_switch: false, first_caller: first_caller)
+  if first_caller != call.from and reply.has_answered {
+    @detectors[first_caller].record_listening(is_heard: reply.caller == first_caller)
   }
 
   // A caller isn't hushed until its fire is latched or its test is passed, so it calls again if its
@@ -685,18 +696,14 @@ fn Driver.answer_call(edit self, call: Call) {
   @hush_if_unneeded(call.end, call.from)
 }
 
-fn Driver.has_just_answered(self, address: Address) -> Bool {
-  @detectors[address].last_answer_slot == @slot
-}
-
-// Asks a detector for its reading, and records it if it comes. Returns whose call was heard.
+// Asks a detector for its reading, and records it if it comes.
 fn Driver.ask(
   edit self,
   end: End,
   address: Address,
   closes_switch: Bool,
   first_caller: Address,
-) -> Address? {
+) -> Reply {
   claim @has_recorded_answers(old self) and @has_listed_unknown_callers(old self)
   claim @has_sent_safe_levels()
   claim @has_changed_by_one_slot_at_most(old self)
@@ -718,13 +725,15 @@ fn Driver.ask(
       and request.to == address
       and request.closes_switch == closes_switch
       and request.first_caller == first_caller
-      and result == caller_of(frame, currents)
+      and result.caller == caller_of(frame, currents)
+      and result.has_answered == (wire.reading_in(currents.pulses(), address) is not none)
   }
 
+  is_room = address <= @size
   request = Request {
     to: address,
     closes_switch,
-    call_level: @detectors[address].call_level(),
+    call_level: if is_room { @detectors[address].call_level() } else { detector.clean_alarm_level },
     hush: @hushes[Int(end)],
     era: @era,
     first_caller,
@@ -732,16 +741,17 @@ fn Driver.ask(
 
   pulses = Line.exchange(end, request.frame()).pulses()
   caller = request.caller_in(pulses)
-  reading = wire.reading_in(pulses, address) else return caller
-  if address > @size {
-    @detectors[address].record_unknown_answer(@slot, is_calling: caller == address)
-  } else {
+  reading = wire.reading_in(pulses, address) else return Reply { has_answered: false, caller }
+  if is_room {
     @detectors[address].record_reading(reading, @slot, @timing())
     @detectors[address].record_caller(request, reading, caller)
     @sweeps[Int(end.other())].record_heard_from_far_side(@depth_of(end.other(), address))
+  } else if caller == address {
+    // It's in no room, so its reading isn't judged.
+    @unknown.add(address)
   }
 
-  caller
+  Reply { has_answered: true, caller }
 }
 
 fn Driver.check_breakers(edit self) {
@@ -809,14 +819,15 @@ pub spec fn Driver.is_powering(self, end: End) -> Bool { @sweeps[Int(end)].expec
 
 pub spec fn Driver.high_since(self, address: Address) -> Size? { @detectors[address].high_since }
 
-spec fn Driver.is_unknown_caller(self, address: Int) -> Bool {
-  address > @size and @detectors[address].is_unknown_caller
+spec fn Driver.is_unknown_caller(self, address: Address) -> Bool {
+  address > @size and @unknown.has(address)
 }
 
 spec fn Driver.has_sent_safe_levels(self) -> Bool {
   every Line.exchange(_, frame) returned _ {
     Request.from_frame(frame) is some(request)
-      and request.call_level <= 65 + @detectors[request.to].correction
+      and request.call_level
+        <= 65 + if request.to <= @size { @detectors[request.to].correction } else { 0 }
   }
 }
 
@@ -865,12 +876,13 @@ spec fn Driver.has_changed_mode(
 }
 
 // A fire here would raise a new alarm, pass a test, or get an unknown caller listed.
-spec fn Driver.needs_hearing(self, address: Int) -> Bool {
+spec fn Driver.needs_hearing(self, address: Address) -> Bool {
+  if address > @size { return not @is_unknown_caller(address) }
   known = @detectors[address]
   if @slot < known.booking.ends {
     known.booking.mode == :under_test(:waiting)
   } else {
-    not known.is_in_alarm and not @is_unknown_caller(address)
+    not known.is_in_alarm
   }
 }
 
@@ -897,7 +909,7 @@ spec fn Driver.has_kept_hushes(self, earlier: Driver) -> Bool {
 }
 
 spec fn Driver.must_end_hushes(self) -> Bool {
-  any address in 0..=wire.max_detectors { @was_hushed[address] and @needs_hearing(address) }
+  any address: Address { @was_hushed[address] and @needs_hearing(address) }
 }
 
 spec fn Driver.next_era(self) -> Int { (@era + Int(@must_end_hushes())) % 32_768 }
@@ -1050,9 +1062,12 @@ spec fn stretch_beyond(end: End, address: Int) -> Int {
 // A request never keeps a new fire or a test from calling, and never powers a stretch that its end
 // has blamed. One only goes beyond the count to a caller, and leaves its switch alone.
 spec fn Driver.may_send(self, end: End, request: Request) -> Bool {
-  (request.to <= @size or (@will_ask(end, request.to) and not request.closes_switch))
-    and request.call_level
+  (if request.to <= @size {
+    request.call_level
       == 65 + @detectors[request.to].correction - Int(@detectors[request.to].is_falling)
+  } else {
+    @will_ask(end, request.to) and not request.closes_switch and request.call_level == 65
+  })
     and (if @must_end_hushes() { request.hush is none } else { request.hush == @hushes[Int(end)] })
     and request.era == @next_era()
     and (if request.hush is some(address) { @was_hushed[address] and not @needs_hearing(address) })
