@@ -59,6 +59,9 @@ pub type Detector {
   claim if @is_in_alarm { @high_since is none }
   claim if @correction == correction_cap { @needs_service }
 
+// Each room's record, by address. The first is unused, and so are any beyond the driver's count.
+pub type Rooms = [Detector; wire.max_detectors + 1]
+
 pub fn Detector.new() -> Detector { Detector {} }
 
 // The lowest reading that's a fire.
@@ -70,16 +73,6 @@ pub fn Detector.call_level(self) -> u8 { @alarm_level() - u8(Int(@is_falling)) }
 
 pub fn Detector.is_answering(self, slot: Size, timing: Timing) -> Bool {
   @last_answer_slot is some(last) and slot - last <= timing.silence_limit
-}
-
-// Whether the driver can do without its calls, once this many slots have run. A test has to be
-// heard until it's passed, even if the room is in alarm.
-pub fn Detector.can_be_hushed(self, slot: Size) -> Bool {
-  match @booking.mode_at(slot) {
-    :in_service => @is_in_alarm
-    :out_of_service | :under_test(:passed) => true
-    :under_test(:waiting) => false
-  }
 }
 
 pub fn Detector.record_reading(edit self, reading: u8, slot: Size, timing: Timing) {

@@ -8,10 +8,11 @@ must only panic explicitly
 
 import ./address_set { AddressSet }
 import ./cable { Condition, Fault, Finding }
-import ./detector { Detector, Timing }
+import ./detector { Detector, Rooms, Timing }
+import ./hushes { Hushes }
 import ./mode { ModeSlots }
 import ./sweep { Depth, Sweep }
-import ./wire { Address, Currents, DetectorCount, End, Era, Line, Pulses, Request, Stretch }
+import ./wire { Address, Currents, DetectorCount, End, Line, Pulses, Request, Stretch }
 
 pub type Correction = detector.Correction
 pub type DustPeriod = detector.DustPeriod
@@ -70,8 +71,7 @@ pub type Driver {
   pub readonly dust_period: DustPeriod,
   // How many slots have passed. This is the driver's only clock.
   pub readonly slot: Size = 0,
-  // Each room's, by address. The first is unused, and so are any beyond the count.
-  detectors: [Detector; wire.max_detectors + 1] = [Detector.new(); wire.max_detectors + 1],
+  detectors: Rooms = [Detector.new(); wire.max_detectors + 1],
   // The addresses beyond the count that have been found calling since the last full reset.
   unknown: AddressSet = AddressSet.new(),
   sweeps: [Sweep; 2],
@@ -79,34 +79,19 @@ pub type Driver {
   has_seen_trip: Bool = false,
   turn: End = :a,
   call: Call? = none,
-  // Each end repeats this in every request, so that hushing a detector doesn't take a slot.
-  hushes: [Address?; 2] = [none, none],
-  era: Era = 0,
-  // Which detectors have been hushed in this era, by address.
-  was_hushed: [Bool; wire.max_detectors + 1] = [false; wire.max_detectors + 1],
-  // The hushes needn't be looked at until this many slots have run. That's when a mode runs out, or
-  // at once after a room's mode is changed or its own alarm is reset.
-  next_review: Int = 0,
+  hushes: Hushes = Hushes.new(),
   // Whose call wins in each end's next turn. The last one that was heard goes to the back, so none
   // is heard twice while another waits. The order has every address, counted or not.
   first_callers: [Address; 2],
 } where sweeps[0].size == size and sweeps[1].size == size
-  claim every hush in @hushes {
-    if hush is some(address) { @was_hushed[address] }
-  }
-
+  claim @hushes.are_reviewed_in_time(@detectors, @size, @slot)
   claim every address: Address {
-    if @was_hushed[address] {
-      (@hushes[0] is not none or @hushes[1] is not none)
-        and (@slot >= @next_review or @can_be_hushed(address))
-    }
+    if address > @size and @hushes.hushed.has(address) { @unknown.has(address) }
   }
 
   claim every known in @detectors { (known.last_answer_slot else 0) <= @slot }
   claim every known in @detectors {
-    if known.booking.ends > @slot {
-      known.booking.ends >= @next_review and known.high_since is none
-    }
+    if known.booking.ends > @slot { known.high_since is none }
   }
 
   claim every sweep in @sweeps { sweep.is_dated_by(@slot) }
@@ -170,7 +155,7 @@ pub fn Driver.step(edit self) uses wire.Line {
 
   // A step ends an era just when a detector that was hushed in it has to be heard. Until then, no
   // hush is forgotten.
-  claim @era == (old self).next_era()
+  claim @hushes.era == (old self).next_era()
   claim (old self).must_end_hushes() or @has_kept_hushes(old self)
 
   // An address beyond the count is listed just when a checked answer comes from it with its call.
@@ -179,7 +164,7 @@ pub fn Driver.step(edit self) uses wire.Line {
   // A caller that's listed, whose fire is latched, or whose alarm is held back with no test
   // waiting, is hushed.
   claim if old @call is some(call) and not @needs_hearing(call.from) {
-    @hushes[Int(call.end)] == call.from
+    @hushes.latest[Int(call.end)] == call.from
   }
 
   // A caller that's heard in a turn is asked in the next slot.
@@ -238,8 +223,7 @@ pub fn Driver.step(edit self) uses wire.Line {
 
   // The helpers below repeat whatever these claims need of them, so that no proof has to search
   // their code. An importer has no saved proofs, and would give up on a search that long.
-  if @slot >= @next_review { @review_hushes() }
-  @slot += 1
+  @start_slot()
   @check_breakers()
   if @call.take() is some(call) { @answer_call(call) } else { @take_turn() }
 
@@ -268,17 +252,17 @@ pub fn Driver.reset_alarms(edit self) {
     detectors: @detectors,
     unknown: @unknown,
     hushes: @hushes,
-    was_hushed: @was_hushed,
-    era: @era,
   })
 
   claim every address in 1..=@size { @detectors[address].is_reset_of((old @detectors)[address]) }
   claim every address: Address { not @is_unknown_caller(address) }
-  claim every hush in @hushes { hush is none }
-  claim every was_hushed in @was_hushed { not was_hushed }
-  claim @era == (old @era + Int(any hush in old @hushes { hush is not none })) % 32_768
+  claim every hush in @hushes.latest { hush is none }
+  claim every address: Address { not @hushes.hushed.has(address) }
+  claim @hushes.next_review == old @hushes.next_review
+  claim @hushes.era
+    == (old @hushes.era + Int(any hush in old @hushes.latest { hush is not none })) % 32_768
 
-  @end_hushes()
+  @hushes.end_era()
   for edit known in @detectors { known.reset_alarm() }
   @unknown = AddressSet.new()
 }
@@ -288,12 +272,8 @@ pub fn Driver.reset_alarms(edit self) {
 pub fn Driver.reset_alarm(edit self, address: Address) {
   require address <= @size
 
-  claim identical(self, Driver { ..old self, detectors: @detectors, next_review: @next_review })
+  claim @has_only_changed_room(old self, address)
   claim @detectors[address].is_reset_of((old @detectors)[address])
-  claim every other: Address {
-    other == address or @detectors[other] == (old @detectors)[other]
-  }
-
   claim if not (old self).status(address).is_in_alarm { identical(self, old self) }
 
   // The crew never loses sight of a fire, or of anything else, in a room that it hasn't checked.
@@ -301,11 +281,7 @@ pub fn Driver.reset_alarm(edit self, address: Address) {
     other == address or @status(other) == (old self).status(other)
   }
 
-  if not @detectors[address].is_in_alarm { return }
-  @detectors[address].reset_alarm()
-
-  // It may have been hushed for that alarm, and its next fire has to be heard.
-  @next_review = @slot
+  if @detectors[address].is_in_alarm { @change_room(address, room => room.reset_alarm()) }
 }
 
 // Tries the shorted stretches again and forgets past trips, for when the crew has mended a short.
@@ -356,8 +332,8 @@ pub fn Driver.put_back(edit self, address: Address) {
   claim @has_changed_mode(old self, address, :in_service, 0)
   claim if (old self).status(address).mode == :in_service { @detectors == old @detectors }
 
-  @detectors[address].end_mode(@slot)
-  @next_review = @slot
+  now = @slot
+  @change_room(address, room => room.end_mode(now))
 }
 
 // Lists every installed detector, in cable order.
@@ -492,53 +468,44 @@ fn Driver.start_mode(edit self, address: Address, wanted: Mode, slots: Int) {
   proved require wanted is :out_of_service | :under_test(:waiting)
 
   time = ModeSlots.of(slots) else fail TimeRefused { slots }
-  @detectors[address].start_mode(wanted, time, @slot)
-  @next_review = @slot
+  now = @slot
+  @change_room(address, room => room.start_mode(wanted, time, now))
 }
 
-// Ends the hushes if a detector that has one has to be heard again. They all have to end, since
-// there's no time to tell a whole floor one by one. Those that needn't be heard are hushed again.
-fn Driver.review_hushes(edit self) {
-  claim @next_review > @slot and @era == (old self).next_era()
+// Every change that the crew makes to one room comes through here, so that the hushes hear of it.
+fn Driver.change_room(edit self, address: Address, change: fn(edit Detector)) {
+  change(edit @detectors[address])
+  @hushes.record_changed_room(@slot)
+}
+
+fn Driver.start_slot(edit self) {
+  claim @slot == old @slot + 1 and @hushes.next_review >= @slot
+  claim @hushes.era == (old self).next_era()
   claim if (old self).must_end_hushes() {
-    @hushes[0] is none and @hushes[1] is none
+    @hushes.latest[0] is none and @hushes.latest[1] is none
   } else {
-    @hushes == old @hushes and @was_hushed == old @was_hushed
+    @hushes.are_unchanged_from(old @hushes)
   }
 
-  var must_end = false, next = Int.max_value()
-  for address, known in @detectors {
-    if address > 0 and @was_hushed[address] and not @can_be_hushed(address) { must_end = true }
-    if known.booking.ends > @slot { next = min(next, known.booking.ends) }
-  }
-
-  if must_end { @end_hushes() }
-  @next_review = next
-}
-
-fn Driver.end_hushes(edit self) {
-  // An era with no hush is kept, so that a run of resets can't bring an old one's number round.
-  if @hushes.any(hush => hush is not none) { @era = (@era + 1) % wire.era_count }
-  @hushes = [none, none]
-  @was_hushed = [false; wire.max_detectors + 1]
+  if @hushes.is_review_due(@slot) { @hushes.review(@detectors, @size, @slot) }
+  @slot += 1
 }
 
 // An address beyond the count has nothing more to tell once it's listed.
-fn Driver.can_be_hushed(self, address: Address) -> Bool {
-  if address > @size { @unknown.has(address) } else { @detectors[address].can_be_hushed(@slot) }
-}
-
 fn Driver.hush_if_unneeded(edit self, end: End, address: Address) {
-  if @can_be_hushed(address) {
-    @hushes[Int(end)] = address
-    @was_hushed[address] = true
+  is_unneeded = if address > @size {
+    @unknown.has(address)
+  } else {
+    hushes.can_be_hushed(@detectors[address], @slot)
   }
+
+  if is_unneeded { @hushes.add(end, address) }
 }
 
 fn Driver.take_turn(edit self) {
   claim @records_only_real_crossings(old self, :a) and @records_only_real_crossings(old self, :b)
   claim @has_recorded_answers(old self) and @has_listed_unknown_callers(old self)
-  claim @has_sent_safe_levels()
+  claim @has_sent_safe_levels() and @hushes.are_reviewed_in_time(@detectors, @size, @slot)
   claim @has_changed_by_one_slot_at_most(old self) and @has_kept_hushes(old self)
   claim @blames_only_after_trips(old self, :a) and @blames_only_after_trips(old self, :b)
   claim @forgets_only_when_crossed(old self, :a) and @forgets_only_when_crossed(old self, :b)
@@ -612,7 +579,7 @@ fn Driver.poll(edit self, end: End, address: Address, closes_switch: Bool) -> Bo
   require address <= @size
 
   claim @has_recorded_answers(old self) and @has_listed_unknown_callers(old self)
-  claim @has_sent_safe_levels()
+  claim @has_sent_safe_levels() and @hushes.are_reviewed_in_time(@detectors, @size, @slot)
   claim @has_changed_by_one_slot_at_most(old self) and @has_kept_hushes(old self)
   claim @forgets_only_when_crossed(old self, :a) and @forgets_only_when_crossed(old self, :b)
   claim @sweeps[Int(end)] == (old @sweeps)[Int(end)]
@@ -660,7 +627,7 @@ fn Driver.poll(edit self, end: End, address: Address, closes_switch: Bool) -> Bo
 
 fn Driver.answer_call(edit self, call: Call) {
   claim @has_recorded_answers(old self) and @has_listed_unknown_callers(old self)
-  claim @has_sent_safe_levels()
+  claim @has_sent_safe_levels() and @hushes.are_reviewed_in_time(@detectors, @size, @slot)
   claim @has_changed_by_one_slot_at_most(old self) and @has_kept_hushes(old self)
   claim @forgets_only_when_crossed(old self, :a) and @forgets_only_when_crossed(old self, :b)
   claim @has_heard_no_more_than(old self, :a) and @has_heard_no_more_than(old self, :b)
@@ -674,7 +641,7 @@ fn Driver.answer_call(edit self, call: Call) {
     from == call.end and Request.from_frame(frame)?.to == call.from
   }
 
-  claim if not @needs_hearing(call.from) { @hushes[Int(call.end)] == call.from }
+  claim if not @needs_hearing(call.from) { @hushes.latest[Int(call.end)] == call.from }
 
   // A stuck caller can drown out every poll of a detector that has been mended. There's no need to
   // hear one again that's listed as stuck or unknown, so its slot listens for the other.
@@ -705,7 +672,7 @@ fn Driver.ask(
   first_caller: Address,
 ) -> Reply {
   claim @has_recorded_answers(old self) and @has_listed_unknown_callers(old self)
-  claim @has_sent_safe_levels()
+  claim @has_sent_safe_levels() and @hushes.are_reviewed_in_time(@detectors, @size, @slot)
   claim @has_changed_by_one_slot_at_most(old self)
   claim @forgets_only_when_crossed(old self, :a) and @forgets_only_when_crossed(old self, :b)
   claim every other: Address {
@@ -734,8 +701,8 @@ fn Driver.ask(
     to: address,
     closes_switch,
     call_level: if is_room { @detectors[address].call_level() } else { detector.clean_alarm_level },
-    hush: @hushes[Int(end)],
-    era: @era,
+    hush: @hushes.latest[Int(end)],
+    era: @hushes.era,
     first_caller,
   }
 
@@ -847,6 +814,15 @@ spec fn answers_calling(address: Address) -> Bool {
   }
 }
 
+// Nothing has changed but one room's record, and when the hushes are next reviewed.
+spec fn Driver.has_only_changed_room(self, earlier: Driver, address: Address) -> Bool {
+  identical(self, Driver { ..earlier, detectors: @detectors, hushes: @hushes })
+    and @hushes.are_unchanged_from(earlier.hushes)
+    and every other: Address {
+      other == address or @detectors[other] == earlier.detectors[other]
+    }
+}
+
 // One room has a new mode and time, and a notice if that ended a test that was waiting. Its dust
 // period is over, and no alarm, correction or other room has changed.
 spec fn Driver.has_changed_mode(
@@ -858,10 +834,7 @@ spec fn Driver.has_changed_mode(
 ) -> Bool {
   before = earlier.status(address)
   after = @status(address)
-  identical(self, Driver { ..earlier, detectors: @detectors, next_review: @next_review })
-    and (every other: Address {
-      other == address or @detectors[other] == earlier.detectors[other]
-    })
+  @has_only_changed_room(earlier, address)
     and after.slots_left == slots
     and after == Status {
       ..before,
@@ -901,18 +874,18 @@ spec fn Driver.has_changed_by_one_slot_at_most(self, earlier: Driver) -> Bool {
 
 spec fn Driver.has_kept_hushes(self, earlier: Driver) -> Bool {
   (every end: End {
-    if earlier.hushes[Int(end)] is not none { @hushes[Int(end)] is not none }
+    if earlier.hushes.latest[Int(end)] is not none { @hushes.latest[Int(end)] is not none }
   })
     and every address: Address {
-      if earlier.was_hushed[address] { @was_hushed[address] }
+      if earlier.hushes.hushed.has(address) { @hushes.hushed.has(address) }
     }
 }
 
 spec fn Driver.must_end_hushes(self) -> Bool {
-  any address: Address { @was_hushed[address] and @needs_hearing(address) }
+  any address: Address { @hushes.hushed.has(address) and @needs_hearing(address) }
 }
 
-spec fn Driver.next_era(self) -> Int { (@era + Int(@must_end_hushes())) % 32_768 }
+spec fn Driver.next_era(self) -> Int { (@hushes.era + Int(@must_end_hushes())) % 32_768 }
 
 // The room had to be heard before this step, and still has no alarm or pass to show for it.
 spec fn Driver.is_waiting_for_fire(self, earlier: Driver, address: Address) -> Bool {
@@ -1068,9 +1041,15 @@ spec fn Driver.may_send(self, end: End, request: Request) -> Bool {
   } else {
     @will_ask(end, request.to) and not request.closes_switch and request.call_level == 65
   })
-    and (if @must_end_hushes() { request.hush is none } else { request.hush == @hushes[Int(end)] })
+    and (if @must_end_hushes() {
+      request.hush is none
+    } else {
+      request.hush == @hushes.latest[Int(end)]
+    })
     and request.era == @next_era()
-    and (if request.hush is some(address) { @was_hushed[address] and not @needs_hearing(address) })
+    and (if request.hush is some(address) {
+      @hushes.hushed.has(address) and not @needs_hearing(address)
+    })
     and if request.closes_switch and @sweeps[Int(end)].short is some(depth) {
       stretch_beyond(end, request.to) != @stretch_from(end, depth)
     }
