@@ -6,6 +6,7 @@ set -eu
 work=$(mktemp -d)
 trap 'rm -rf "$work"' EXIT
 mkdir "$work/package"
-cp ./*.stet "$work/package"
+cp -r ./*.stet promises proofs "$work/package"
+rm -rf "$work/package/proofs/found"
 cd "$work/package"
 STET_CACHE="$work/cache" stet prove --time-limit none
