@@ -28,25 +28,47 @@ pub fn fire_is_latched_in_time(edit driver: Driver, end: End, address: Address, 
         and driver.status(address).slots_left == first.slots_left - passed
     }
 
+    // Until the fire is seen, it keeps its power and its level, and its turn comes within the
+    // limit.
     invariant if line_shows_fire(end, address, correction)
         and hears_only(end, address, rivals)
-        and (first.mode == :in_service or is_test) {
-      (if is_test {
-        driver.status(address).mode == :under_test(:passed)
-      } else {
-        driver.status(address).is_in_alarm
-      })
-        or (driver.is_powering(end)
-          and driver.status(address).correction == correction
-          and driver.slots_until_asked(end, address)
-              + 4 * count_ahead(rivals, address, driver.place(end, address))
-            <= limit - passed)
+        and is_unseen(first, driver.status(address), is_test) {
+      driver.is_powering(end) and driver.status(address).correction == correction
+    }
+
+    invariant if line_shows_fire(end, address, correction)
+        and hears_only(end, address, rivals)
+        and is_unseen(first, driver.status(address), is_test) {
+      driver.slots_until_asked(end, address)
+          + 4 * count_ahead(rivals, address, driver.place(end, address))
+        <= limit - passed
     }
 
     spec before = driver.place(end, address)
+    spec wait = driver.slots_until_asked(end, address)
+    spec was_unseen = is_unseen(first, driver.status(address), is_test)
     driver.step()
-    proof fewer_are_ahead(rivals, address, before, driver.place(end, address))
+    spec after = driver.place(end, address)
+    proof fewer_are_ahead(rivals, address, before, after)
+
+    // A fire that has been seen stays so.
+    prove if is_unseen(first, driver.status(address), is_test) { was_unseen }
+
+    // One that hasn't is a slot nearer, or else has one rival fewer ahead of it.
+    prove if line_shows_fire(end, address, correction)
+        and hears_only(end, address, rivals)
+        and is_unseen(first, driver.status(address), is_test) {
+      (driver.slots_until_asked(end, address) < wait and after <= before)
+        or (driver.slots_until_asked(end, address) < wait + 4
+          and count_ahead(rivals, address, after) < count_ahead(rivals, address, before))
+    }
   }
+}
+
+// The fire hasn't yet raised its alarm, or passed its test.
+spec fn is_unseen(first: Status, now: Status, is_test: Bool) -> Bool {
+  (first.mode == :in_service and not now.is_in_alarm)
+    or (is_test and now.mode == :under_test(:waiting))
 }
 
 spec fn hears_only(end: End, address: Address, rivals: [Address]) -> Bool {

@@ -2,7 +2,7 @@
 //
 // No claim here is a promise to users. Each repeats what `step` needs of a helper, so that no proof
 // has to search the helper's code. An importer has no saved proofs, and would give up on a search
-// that long.
+// that long. The terms that only these claims use are in proofs/slot.stet.
 
 part of smoke_loop
 
@@ -27,14 +27,8 @@ fn Driver.start_slot(edit self) {
 }
 
 fn Driver.check_breakers(edit self) {
-  claim @has_seen_trip == (old @has_seen_trip or not stays_on(:a) or not stays_on(:b))
-  claim @has_heard_no_more_than(old self, :a) and @has_heard_no_more_than(old self, :b)
-  claim every end: End {
-    @sweeps[Int(end)].blames_no_more_than((old @sweeps)[Int(end)])
-      and @sweeps[Int(end)].short == (old @sweeps)[Int(end)].short
-      and if stays_on(end) { @is_powering(end) == (old self).is_powering(end) }
-  }
-
+  claim @has_followed_power(old self)
+  claim @has_left_end_alone(old self, :a) and @has_left_end_alone(old self, :b)
   claim if @is_powering(:a) { last Line.is_fed(:a) returned true }
   claim if @is_powering(:b) { last Line.is_fed(:b) returned true }
 
@@ -49,34 +43,15 @@ fn Driver.check_breaker(edit self, end: End) {
   }
 }
 
+// Makes the next move of one end's sweep, and records how it went.
 fn Driver.take_turn(edit self) {
-  claim @records_only_real_crossings(old self, :a) and @records_only_real_crossings(old self, :b)
-  claim @has_recorded_answers(old self) and @has_listed_unknown_callers(old self)
-  claim @has_sent_safe_levels() and @hushes.are_reviewed_in_time(@detectors, @size, @slot)
-  claim @has_changed_by_one_slot_at_most(old self) and @has_kept_hushes(old self)
-  claim @blames_only_after_trips(old self, :a) and @blames_only_after_trips(old self, :b)
-  claim @forgets_only_when_crossed(old self, :a) and @forgets_only_when_crossed(old self, :b)
-  claim every end: End {
-    if (old self).is_powering(end) and stays_on(end) { @is_powering(end) }
-  }
-
-  claim @has_seen_trip == (old @has_seen_trip or not stays_on(:a) or not stays_on(:b))
+  claim @has_kept_records(old self) and @has_followed_power(old self)
+  claim @has_judged_cable(old self, :a) and @has_judged_cable(old self, :b)
+  claim @has_queued_caller(old self, old @turn)
   claim @turn != old @turn and Line.feed.calls.size + Line.exchange.calls.size <= 1
   claim if (old self).is_powering(old @turn) {
     any Line.exchange(from, _) returned _ { from == old @turn }
   }
-
-  // Whoever is heard is asked next, and goes to the back of that end's order.
-  claim every Line.exchange(from, frame) returned currents {
-    from == old @turn
-      and Request.from_frame(frame)?.first_caller == (old @first_callers)[Int(from)]
-      and if caller_of(frame, currents) is some(heard) {
-        @will_ask(from, heard)
-          and wire.place_from(@first_callers[Int(from)], heard) == wire.max_detectors - 1
-      }
-  }
-
-  claim @first_callers[Int(@turn)] == (old @first_callers)[Int(@turn)]
 
   end = @turn
   @turn = end.other()
@@ -88,13 +63,6 @@ fn Driver.take_turn(edit self) {
     }
     :ask_and_close(depth) => @poll(end, @address_at(end, depth), closes_switch: true)
     :ask(depth) => @poll(end, @address_at(end, depth), closes_switch: false)
-  }
-
-  // An answer has crossed every stretch between this end and the detector that gave it.
-  prove every stretch in 0..=@size {
-    if has_succeeded and @stretch_from(end, stretch) < @sweeps[Int(end)].next {
-      hears_across(end, stretch)
-    }
   }
 
   has_other_tripped = @has_tripped(end.other())
@@ -111,7 +79,7 @@ fn Driver.take_turn(edit self) {
     sweep.record_silence()
   }
 
-  // Those are the only stretches whose record can have moved on.
+  // The record has only moved on for the stretches that an answer has crossed.
   prove every stretch in 0..=@size {
     @last_heard_across(end, stretch) <= (old self).last_heard_across(end, stretch)
       or (has_succeeded and @stretch_from(end, stretch) < (old @sweeps)[Int(end)].next)
@@ -125,36 +93,10 @@ fn Driver.take_turn(edit self) {
 fn Driver.poll(edit self, end: End, address: Address, closes_switch: Bool) -> Bool {
   require address <= @size
 
-  claim @has_recorded_answers(old self) and @has_listed_unknown_callers(old self)
-  claim @has_sent_safe_levels() and @hushes.are_reviewed_in_time(@detectors, @size, @slot)
-  claim @has_changed_by_one_slot_at_most(old self) and @has_kept_hushes(old self)
-  claim @forgets_only_when_crossed(old self, :a) and @forgets_only_when_crossed(old self, :b)
-  claim @sweeps[Int(end)] == (old @sweeps)[Int(end)]
-  claim @first_callers[Int(end.other())] == (old @first_callers)[Int(end.other())]
-  claim @has_heard_no_more_than(old self, end.other())
-  claim if result {
-    any Line.exchange(from, frame) returned currents {
-      from == end
-        and Request.from_frame(frame)?.to == address
-        and wire.reading_in(currents.pulses(), address) is not none
-    }
-  }
-
-  claim @is_powering(end.other()) == (old self).is_powering(end.other())
-  claim @sweeps[Int(end.other())].blames_no_more_than((old @sweeps)[Int(end.other())])
-
-  claim Line.exchange.calls.size <= 1 and Line.exchange returned _
-  claim every Line.exchange(from, frame) returned currents {
-    from == end
-      and Request.from_frame(frame) is some(request)
-      and request.to == address
-      and request.closes_switch == closes_switch
-      and request.first_caller == (old @first_callers)[Int(end)]
-      and if caller_of(frame, currents) is some(heard) {
-        @will_ask(end, heard)
-          and wire.place_from(@first_callers[Int(end)], heard) == wire.max_detectors - 1
-      }
-  }
+  claim @has_kept_records(old self) and @has_queued_caller(old self, end)
+  claim @sweeps[Int(end)] == (old @sweeps)[Int(end)] and @has_left_end_alone(old self, end.other())
+  claim asks_once(end, address, closes_switch)
+  claim if result { @hears_as_far_as(end, address) }
 
   reply = @ask(end, address, closes_switch, @first_callers[Int(end)])
   if reply.caller is some(from) {
@@ -172,22 +114,10 @@ fn Driver.poll(edit self, end: End, address: Address, closes_switch: Bool) -> Bo
   reply.has_answered
 }
 
+// Asks a caller for its reading, in the slot after its call was heard.
 fn Driver.answer_call(edit self, call: Call) {
-  claim @has_recorded_answers(old self) and @has_listed_unknown_callers(old self)
-  claim @has_sent_safe_levels() and @hushes.are_reviewed_in_time(@detectors, @size, @slot)
-  claim @has_changed_by_one_slot_at_most(old self) and @has_kept_hushes(old self)
-  claim @forgets_only_when_crossed(old self, :a) and @forgets_only_when_crossed(old self, :b)
-  claim @has_heard_no_more_than(old self, :a) and @has_heard_no_more_than(old self, :b)
-  claim every end: End {
-    @is_powering(end) == (old self).is_powering(end)
-      and @sweeps[Int(end)].blames_no_more_than((old @sweeps)[Int(end)])
-  }
-
-  claim Line.exchange.calls.size <= 1 and Line.exchange returned _
-  claim every Line.exchange(from, frame) returned _ {
-    from == call.end and Request.from_frame(frame)?.to == call.from
-  }
-
+  claim @has_kept_records(old self) and asks_once(call.end, call.from, closes_switch: false)
+  claim @has_left_end_alone(old self, :a) and @has_left_end_alone(old self, :b)
   claim if not @needs_hearing(call.from) { @hushes.latest[Int(call.end)] == call.from }
 
   // A stuck caller can drown out every poll of a detector that has been mended. There's no need to
@@ -218,29 +148,11 @@ fn Driver.ask(
   closes_switch: Bool,
   first_caller: Address,
 ) -> Reply {
-  claim @has_recorded_answers(old self) and @has_listed_unknown_callers(old self)
-  claim @has_sent_safe_levels() and @hushes.are_reviewed_in_time(@detectors, @size, @slot)
-  claim @has_changed_by_one_slot_at_most(old self)
-  claim @forgets_only_when_crossed(old self, :a) and @forgets_only_when_crossed(old self, :b)
+  claim @has_kept_records(old self) and asks_once(end, address, closes_switch)
+  claim @has_left_end_alone(old self, :a) and @has_left_end_alone(old self, :b)
+  claim result.is_reply_to(address, first_caller) and @hushes == old @hushes
   claim every other: Address {
     other == address or @detectors[other] == (old @detectors)[other]
-  }
-
-  claim @has_heard_no_more_than(old self, :a) and @has_heard_no_more_than(old self, :b)
-  claim every side: End {
-    @is_powering(side) == (old self).is_powering(side)
-      and @sweeps[Int(side)].blames_no_more_than((old @sweeps)[Int(side)])
-  }
-
-  claim Line.exchange.calls.size <= 1 and Line.exchange returned _
-  claim every Line.exchange(from, frame) returned currents {
-    from == end
-      and Request.from_frame(frame) is some(request)
-      and request.to == address
-      and request.closes_switch == closes_switch
-      and request.first_caller == first_caller
-      and result.caller == caller_of(frame, currents)
-      and result.has_answered == (wire.reading_in(currents.pulses(), address) is not none)
   }
 
   is_room = address <= @size
@@ -270,6 +182,9 @@ fn Driver.ask(
 
 // An address beyond the count has nothing more to tell once it's listed.
 fn Driver.hush_if_unneeded(edit self, end: End, address: Address) {
+  claim @has_kept_hushes(old self) and @hushes.are_reviewed_in_time(@detectors, @size, @slot)
+  claim if not @needs_hearing(address) { @hushes.latest[Int(end)] == address }
+
   is_unneeded = if address > @size {
     @unknown.has(address)
   } else {
@@ -280,19 +195,8 @@ fn Driver.hush_if_unneeded(edit self, end: End, address: Address) {
 }
 
 fn Driver.forget_stale_reaches(edit self) {
-  claim every end: End {
-    @is_powering(end) == (old self).is_powering(end)
-      and @sweeps[Int(end)].suspect == (old @sweeps)[Int(end)].suspect
-      and @sweeps[Int(end)].short == (old @sweeps)[Int(end)].short
-  }
-
-  claim @has_heard_no_more_than(old self, :a) and @has_heard_no_more_than(old self, :b)
-  claim every stretch in 0..=@size {
-    if @cable_condition() is :sound | :tripped {
-      @slot - max(@last_heard_across(:a, stretch), @last_heard_across(:b, stretch))
-        <= 16 * (@size + 2)
-    }
-  }
+  claim @has_left_end_alone(old self, :a) and @has_left_end_alone(old self, :b)
+  claim @is_only_sound_if_lately_crossed()
 
   for end in End.all {
     @sweeps[Int(end)].forget_stale_reach(@slot, @silence_limit())

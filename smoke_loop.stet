@@ -2,8 +2,8 @@
 //
 // Provide the wire.Line port, and call `step` once in every slot.
 //
-// The claims in this file and in proved.stet are the promises to users. Their terms are defined in
-// promises/, which is never compiled.
+// The claims in this file and in proved.stet are the promises to users, unless a comment says
+// otherwise. Their terms are defined in promises/, which is never compiled.
 
 pub module
 
@@ -82,16 +82,19 @@ pub type Driver {
   // is heard twice while another waits. The order has every address, counted or not.
   first_callers: [Address; 2],
 } where sweeps[0].size == size and sweeps[1].size == size
+  // No hush outlasts its reason.
   claim @hushes.are_reviewed_in_time(@detectors, @size, @slot)
   claim every address: Address {
     if address > @size and @hushes.hushed.has(address) { @unknown.has(address) }
   }
 
-  claim every known in @detectors { (known.last_answer_slot else 0) <= @slot }
+  // No dust period runs during a mode.
   claim every known in @detectors {
     if known.booking.ends > @slot { known.high_since is none }
   }
 
+  // Nothing is dated in the future.
+  claim every known in @detectors { (known.last_answer_slot else 0) <= @slot }
   claim every sweep in @sweeps { sweep.is_dated_by(@slot) }
 
   // Only a reset ends an alarm. `reset_alarm` claims that it ends no other room's.
@@ -136,106 +139,43 @@ pub fn Driver.new(size: DetectorCount, dust_period: DustPeriod = slots_per_hour)
 // Does one slot's work. The two ends take turns, and a call that's heard in a turn gets the next
 // slot. A turn always follows that, so a detector that never stops calling can't stop the polling.
 pub fn Driver.step(edit self) uses wire.Line {
+  // It takes one slot.
   claim @slot == old @slot + 1 and @size == old @size and @dust_period == old @dust_period
-  claim terminates
   claim Line.feed.calls.size + Line.exchange.calls.size <= 1
+  claim terminates
 
-  claim @has_recorded_answers(old self)
-  claim @has_changed_by_one_slot_at_most(old self)
+  // Every checked answer is recorded, and none is made up.
+  claim @has_recorded_answers(old self) and @has_listed_unknown_callers(old self)
+
+  // No request keeps a fire from calling, and a fire that calls gets nearer to its alarm.
+  claim before Line.exchange(end, frame) { (old self).may_send(end, frame) }
+  claim @has_sent_safe_levels() and @has_followed_up_calls(old self)
+  claim @has_brought_fires_nearer(old self)
+
+  // A caller that needn't be heard is hushed, and the hushes end as soon as one has to be.
+  claim @has_hushed_unneeded_caller(old self) and @has_ended_era_only_if_due(old self)
+
+  // An end never feeds a short at its own terminal. It only closes a switch when it has just been
+  // seen to be on, so a trip that came before the move is never put down to it.
   claim before Line.feed(end) { (old @sweeps)[Int(end)].short != 0 }
   claim before Line.exchange(end, frame) {
-    Request.from_frame(frame) is some(request) and (old self).may_send(end, request)
+    if closes_a_switch(frame) { last Line.is_fed(end) returned true }
   }
 
-  // No detector is left holding a level that would keep a fire from calling. The level that's sent
-  // still suits the correction afterwards, and one only falls when a request has got through.
-  claim @has_sent_safe_levels()
+  // What's known of the cable is just what the line has shown.
+  claim @has_followed_power(old self) and @is_only_sound_if_lately_crossed()
+  claim @has_judged_cable(old self, :a) and @has_judged_cable(old self, :b)
 
-  // A step ends an era just when a detector that was hushed in it has to be heard. Until then, no
-  // hush is forgotten.
-  claim @hushes.era == (old self).next_era()
-  claim (old self).must_end_hushes() or @has_kept_hushes(old self)
-
-  // An address beyond the count is listed just when a checked answer comes from it with its call.
-  claim @has_listed_unknown_callers(old self)
-
-  // A caller that's listed, whose fire is latched, or whose alarm is held back with no test
-  // waiting, is hushed.
-  claim if old @call is some(call) and not @needs_hearing(call.from) {
-    @hushes.latest[Int(call.end)] == call.from
-  }
-
-  // A caller that's heard in a turn is asked in the next slot.
-  claim every Line.exchange(end, frame) returned currents {
-    if old @call is none and caller_of(frame, currents) is some(from) { @will_ask(end, from) }
-  }
-
-  claim if old @call is some(call) {
-    any Line.exchange(end, frame) returned _ {
-      end == call.end and Request.from_frame(frame)?.to == call.from
-    }
-  }
-
-  // A switch is only closed from an end that has just been seen to be on, so a trip that came
-  // before the move is never put down to it.
-  claim before Line.exchange(end, frame) {
-    if Request.from_frame(frame) is some(request) and request.closes_switch {
-      last Line.is_fed(end) returned true
-    }
-  }
-
-  claim @blames_only_after_trips(old self, :a) and @blames_only_after_trips(old self, :b)
-  claim @forgets_only_when_crossed(old self, :a) and @forgets_only_when_crossed(old self, :b)
-
-  // An end is only taken to have heard across a stretch when it has had an answer from beyond it,
-  // and its reach only stands while such answers keep coming. proved.stet puts those together.
-  claim @records_only_real_crossings(old self, :a) and @records_only_real_crossings(old self, :b)
-  claim every stretch in 0..=@size {
-    if @cable_condition() is :sound | :tripped {
-      @slot - max(@last_heard_across(:a, stretch), @last_heard_across(:b, stretch))
-        <= 16 * (@size + 2)
-    }
-  }
-
-  // Every trip that the line shows is remembered, and none is made up.
-  claim @has_seen_trip == (old @has_seen_trip or not stays_on(:a) or not stays_on(:b))
-
-  // An end is only taken to be off once the line has said so.
-  claim every end: End {
-    if (old self).is_powering(end) and stays_on(end) { @is_powering(end) }
-  }
-
-  // A fire on the line gets a slot nearer to being latched, or to passing its test. proved.stet
-  // adds those up.
-  claim every end: End {
-    every address in 1..=@size {
-      if (old self).is_powering(end)
-          and line_shows_fire(end, address, (old self).status(address).correction) {
-        not @is_waiting_for_fire(old self, address)
-          or (@is_powering(end)
-            and @status(address).correction == (old self).status(address).correction
-            and @has_moved_up(old self, end, address))
-      }
-    }
-  }
+  // This promises nothing more. It only keeps the proofs in proved.stet short.
+  claim @has_changed_by_one_slot_at_most(old self)
 
   @start_slot()
   @check_breakers()
   if @call.take() is some(call) { @answer_call(call) } else { @take_turn() }
 
-  // Forgetting a reach can't undo this, so it's shown first.
+  // These only shorten the proof. Forgetting a reach can't undo them, so they're shown first.
   prove @records_only_real_crossings(old self, :a) and @records_only_real_crossings(old self, :b)
-
-  // Any reading of a fire would have ended the wait, so a room that's still waiting gave none.
-  prove every end: End {
-    every address in 1..=@size {
-      if line_shows_fire(end, address, (old @detectors)[address].correction)
-          and @is_waiting_for_fire(old self, address) {
-        @detectors[address].correction == (old @detectors)[address].correction
-          and not (old self).will_ask(end, address)
-      }
-    }
-  }
+  prove @has_not_read_waiting_fires(old self)
 
   @forget_stale_reaches()
 }

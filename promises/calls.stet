@@ -4,7 +4,8 @@ part of smoke_loop
 
 // A request never keeps a new fire or a test from calling, and never powers a stretch that its end
 // has blamed. One only goes beyond the count to a caller, and leaves its switch alone.
-spec fn Driver.may_send(self, end: End, request: Request) -> Bool {
+spec fn Driver.may_send(self, end: End, frame: u64) -> Bool {
+  request = Request.from_frame(frame) else return false
   (if request.to <= @size {
     request.call_level
       == 65 + @detectors[request.to].correction - Int(@detectors[request.to].is_falling)
@@ -25,6 +26,8 @@ spec fn Driver.may_send(self, end: End, request: Request) -> Bool {
     }
 }
 
+// No detector is left holding a level that would keep a fire from calling. The level that's sent
+// still suits the correction afterwards, and one only falls when a request has got through.
 spec fn Driver.has_sent_safe_levels(self) -> Bool {
   every Line.exchange(_, frame) returned _ {
     Request.from_frame(frame) is some(request)
@@ -33,6 +36,20 @@ spec fn Driver.has_sent_safe_levels(self) -> Bool {
   }
 }
 
+// A caller that's heard in a turn is asked in the next slot.
+spec fn Driver.has_followed_up_calls(self, earlier: Driver) -> Bool {
+  if earlier.call is some(call) {
+    any Line.exchange(end, frame) returned _ {
+      end == call.end and Request.from_frame(frame)?.to == call.from
+    }
+  } else {
+    every Line.exchange(end, frame) returned currents {
+      if caller_of(frame, currents) is some(from) { @will_ask(end, from) }
+    }
+  }
+}
+
+// Whose call was heard in an exchange.
 pub spec fn caller_of(frame: u64, currents: Currents) -> Address? {
   if Request.from_frame(frame) is some(request) {
     request.caller_in(currents.pulses())
@@ -41,8 +58,25 @@ pub spec fn caller_of(frame: u64, currents: Currents) -> Address? {
   }
 }
 
+// The next slot is kept for this caller.
 spec fn Driver.will_ask(self, end: End, address: Address) -> Bool {
   @call is some(call) and call.end == end and call.from == address
+}
+
+// A fire on the line gets a slot nearer to being latched, or to passing its test. proved.stet adds
+// those up.
+spec fn Driver.has_brought_fires_nearer(self, earlier: Driver) -> Bool {
+  every end: End {
+    every address in 1..=@size {
+      if earlier.is_powering(end)
+          and line_shows_fire(end, address, earlier.status(address).correction) {
+        not @is_waiting_for_fire(earlier, address)
+          or (@is_powering(end)
+            and @status(address).correction == earlier.status(address).correction
+            and @has_moved_up(earlier, end, address))
+      }
+    }
+  }
 }
 
 // What a line does while a detector has a fire: the end that powers it stays on, and hears its call

@@ -2,10 +2,33 @@
 
 part of smoke_loop
 
+// Every trip that the line shows is remembered, and none is made up. An end is only taken to be off
+// once the line has said so.
+spec fn Driver.has_followed_power(self, earlier: Driver) -> Bool {
+  @has_seen_trip == (earlier.has_seen_trip or not stays_on(:a) or not stays_on(:b))
+    and every end: End {
+      if earlier.is_powering(end) and stays_on(end) { @is_powering(end) }
+    }
+}
+
+// The driver takes this end's power to be on.
 pub spec fn Driver.is_powering(self, end: End) -> Bool { @sweeps[Int(end)].expects_power() }
 
+// The line never said that this end was off.
 pub spec fn stays_on(end: End) -> Bool {
   every Line.is_fed(asked) returned is_fed { asked != end or is_fed }
+}
+
+// Whether a frame tells its detector to power the next stretch.
+spec fn closes_a_switch(frame: u64) -> Bool {
+  Request.from_frame(frame) is some(request) and request.closes_switch
+}
+
+// An end's record of the cable only changes for a reason that the line has given.
+spec fn Driver.has_judged_cable(self, earlier: Driver, end: End) -> Bool {
+  @blames_only_after_trips(earlier, end)
+    and @forgets_only_when_crossed(earlier, end)
+    and @records_only_real_crossings(earlier, end)
 }
 
 // A stretch is suspected when its end trips on powering it, and blamed if that happens again.
@@ -44,10 +67,22 @@ spec fn trips_on(end: End, stretch: Int, is_at_terminal: Bool) -> Bool {
     }
 }
 
+// An end is only taken to have heard across a stretch when it has had an answer from beyond it.
 spec fn Driver.records_only_real_crossings(self, earlier: Driver, end: End) -> Bool {
   every stretch in 0..=@size {
     @last_heard_across(end, stretch) <= earlier.last_heard_across(end, stretch)
       or hears_across(end, stretch)
+  }
+}
+
+// The cable is only called sound while answers keep coming across every stretch. proved.stet puts
+// that together with the last rule.
+spec fn Driver.is_only_sound_if_lately_crossed(self) -> Bool {
+  every stretch in 0..=@size {
+    if @cable_condition() is :sound | :tripped {
+      @slot - max(@last_heard_across(:a, stretch), @last_heard_across(:b, stretch))
+        <= 16 * (@size + 2)
+    }
   }
 }
 
@@ -92,6 +127,7 @@ spec fn Driver.stretch_from(self, end: End, depth: Int) -> Int {
   if end == :a { depth } else { @size - depth }
 }
 
+// The stretch that an end powers by closing this detector's switch.
 spec fn stretch_beyond(end: End, address: Int) -> Int {
   if end == :a { address } else { address - 1 }
 }

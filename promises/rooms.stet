@@ -44,19 +44,6 @@ spec fn Driver.has_recorded_answers(self, earlier: Driver) -> Bool {
     }
 }
 
-spec fn Driver.has_changed_by_one_slot_at_most(self, earlier: Driver) -> Bool {
-  (every address in 1..=@size {
-    @detectors[address].has_changed_by_one_slot_at_most(
-      earlier.detectors[address],
-      @slot,
-      @timing(),
-    )
-  })
-    and every address: Address {
-      if earlier.is_unknown_caller(address) { @is_unknown_caller(address) }
-    }
-}
-
 // Nothing has changed but one room's record, and when the hushes are next reviewed.
 spec fn Driver.has_only_changed_room(self, earlier: Driver, address: Address) -> Bool {
   identical(self, Driver { ..earlier, detectors: @detectors, hushes: @hushes })
@@ -91,8 +78,10 @@ spec fn Driver.has_changed_mode(
     and if mode != :in_service or before.mode != :in_service { @high_since(address) is none }
 }
 
+// When a room's current dust period began.
 pub spec fn Driver.high_since(self, address: Address) -> Size? { @detectors[address].high_since }
 
+// An address beyond the count is listed just when a checked answer comes from it with its call.
 spec fn Driver.has_listed_unknown_callers(self, earlier: Driver) -> Bool {
   every address: Address {
     @is_unknown_caller(address)
@@ -100,6 +89,7 @@ spec fn Driver.has_listed_unknown_callers(self, earlier: Driver) -> Bool {
   }
 }
 
+// Whether the crew is told of this address.
 spec fn Driver.is_unknown_caller(self, address: Address) -> Bool {
   address > @size and @unknown.has(address)
 }
