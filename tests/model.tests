@@ -4,7 +4,7 @@ import ../cable { Fault }
 import ../simulator { Cable, Health }
 import ../wire { DetectorCount, Stretch }
 import ./history { History, Pause, Shift, ShortPeriod, SmallSize, Trial }
-import ./rig { Rig }
+import ./rig { Rig, open_switch_heading }
 
 // For the tests that try every stretch.
 const fixed_size = 5
@@ -40,7 +40,7 @@ fn Trial.expect_to_catch_up(edit self) {
     }
   }
 
-  expect @rig.open_switches().all(room => @is_stuck_open(room))
+  expect @rig.reported_rooms(open_switch_heading).all(room => @is_stuck_open(room))
   condition = @rig.driver.cable_condition()
   expect condition is not :checking(_)
   faults: List<Fault> = if condition is :faulty(found) { found } else { [] }

@@ -2,7 +2,7 @@ import ../report
 import ../smoke_loop { Driver }
 import ../wire { Line, Stretch }
 import ./history { Dust, History, ShortPeriod, SmallSize, Trial }
-import ./rig { Rig }
+import ./rig { Rig, open_switch_heading }
 
 const rooms: List<Text> = ["101", "102", "Laundry", "104"]
 
@@ -180,38 +180,24 @@ test "a short that isn't located follows the other cable lines" {
   expect rig.driver.has_unlocated_short()
 }
 
-// Reads a report back as the crew would, where each room is named by its detector's address.
-fn rooms_under(heading: Str, text: Str) -> List<Int> {
-  var found = List<Int>()
-  for line in text.lines() {
-    names = line.strip_prefix("{heading}: ") else continue
-    for name in names.split_text(", ") { found.push(name.to_int() else panic("not a room")) }
-  }
-
-  found
-}
-
 fn expect_a_full_report(rig: Rig) {
   size = rig.driver.size
-  text = report.for_crew(rig.driver, List.filled_by(size, index => "{index + 1}"))
-  statuses = rig.driver.statuses()
-  expect rooms_under("FIRE", text) == rig.alarms()
+  text = rig.report()
+  expect rig.reported_rooms("FIRE") == rig.alarms()
   expect text.starts_with("FIRE") == rig.driver.has_alarm()
-  expect rooms_under("Stuck calling, needs replacing", text) == rig.stuck()
-  expect rooms_under("Switch won't close, needs replacing", text)
-    == statuses.filter(status => status.is_switch_stuck_open).map(status => status.address)
+  expect rig.reported_rooms("Stuck calling, needs replacing") == rig.stuck()
+  expect rig.reported_rooms(open_switch_heading)
+    == rig.addresses_where(status => status.is_switch_stuck_open)
 
-  expect rooms_under("Needs cleaning", text)
-    == statuses.filter(status => status.needs_service).map(status => status.address)
-
-  expect rooms_under("Unreachable", text) == rig.unreachable()
-  expect (rooms_under("Answering", text) + rig.unreachable()).sorted()
+  expect rig.reported_rooms("Needs cleaning") == rig.addresses_where(status => status.needs_service)
+  expect rig.reported_rooms("Unreachable") == rig.unreachable()
+  expect (rig.reported_rooms("Answering") + rig.unreachable()).sorted()
     == List.filled_by(size, index => index + 1)
 
   condition = rig.driver.cable_condition()
   places = List.filled_by(size + 2, at => match at {
     0 => "panel end A"
-    else => if at > size { "panel end B" } else { "{at}" }
+    else => if at > size { "panel end B" } else { "{100 + at}" }
   })
 
   var cable_lines = condition.faults().map(fault => {

@@ -2,8 +2,10 @@
 
 import ../report
 import ../simulator { Ring }
-import ../smoke_loop { Driver, DustPeriod }
+import ../smoke_loop { Driver, DustPeriod, Status }
 import ../wire { Address, DetectorCount, Line, Pulses, Request }
+
+pub const open_switch_heading = "Switch won't close, needs replacing"
 
 pub data Rig { driver: Driver, ring: Ring }
 
@@ -47,28 +49,39 @@ pub fn Rig.call_pulses(self, from: Address) -> Pulses {
   }
 }
 
-pub fn Rig.unreachable(self) -> List<Int> {
-  @driver.statuses().filter(status => status.contact == :unreachable).map(status => status.address)
-}
-
 pub fn Rig.unpowered(self) -> List<Int> {
   List.filled_by(@ring.size(), index => index + 1).filter(address => not @ring.has_power(address))
 }
 
-pub fn Rig.stuck(self) -> List<Int> {
-  @driver.statuses().filter(status => status.is_stuck_calling).map(status => status.address)
+// This and the three below read the driver's statuses, and never the report.
+pub fn Rig.addresses_where(self, belongs: fn(Status) -> Bool) -> List<Int> {
+  @driver.statuses().filter(belongs).map(status => status.address)
 }
 
-pub fn Rig.alarms(self) -> List<Int> {
-  @driver.statuses().filter(status => status.is_in_alarm).map(status => status.address)
+pub fn Rig.alarms(self) -> List<Int> { @addresses_where(status => status.is_in_alarm) }
+
+pub fn Rig.stuck(self) -> List<Int> { @addresses_where(status => status.is_stuck_calling) }
+
+pub fn Rig.unreachable(self) -> List<Int> {
+  @addresses_where(status => status.contact == :unreachable)
 }
 
-// The detectors whose switches the crew is told to replace.
-pub fn Rig.open_switches(self) -> List<Int> {
-  heading = "Switch won't close, needs replacing"
-  line = @line(heading) else return []
-  rooms = line.trim_prefix("{heading}: ").split_text(", ")
-  rooms.map(room => (room.to_int() else panic("not a room")) - 100)
+// Reads the numbers under a heading back from the report, as the crew would.
+pub fn Rig.reported(self, heading: Str) -> List<Int> {
+  var numbers = List<Int>()
+  for line in @report().lines() {
+    entries = line.strip_prefix("{heading}: ") else continue
+    for entry in entries.split_text(", ") {
+      numbers.push(entry.to_int() else panic("not a number"))
+    }
+  }
+
+  numbers
+}
+
+// The same for a heading that lists rooms, each of which is turned back into its address.
+pub fn Rig.reported_rooms(self, heading: Str) -> List<Int> {
+  @reported(heading).map(room => room - 100)
 }
 
 // The report's line with this heading, if it has one.

@@ -3,7 +3,7 @@
 import ../simulator { Cable, Health }
 import ../wire { Address }
 import ./history { Event, History, Pause, SmallSize, Trial }
-import ./rig { Rig }
+import ./rig { Rig, open_switch_heading }
 
 test "a switch that won't close is named until it's mended" {
   var rig = Rig(6)
@@ -88,7 +88,7 @@ test "after any history is mended, an open switch is named in time, and changes 
       expect trial.rig.driver.cable_condition() == :sound
     }
 
-    expect trial.rig.open_switches()
+    expect trial.rig.reported_rooms(open_switch_heading)
       == if health == :working { [] } else { [trial.room_at(address)] }
   }
 }
@@ -112,7 +112,7 @@ test "one fault of another kind doesn't get a switch named, even for a slot" {
     trial.apply(fault)
     for _ in 0..trial.rig.settling_time() {
       trial.rig.run(1)
-      expect trial.rig.open_switches() == []
+      expect trial.rig.reported_rooms(open_switch_heading) == []
     }
   }
 }

@@ -6,12 +6,7 @@ import ../wire { Address, Pulses }
 import ./history { Count, History, Pause, Trial }
 import ./rig { Rig }
 
-// The addresses that the crew is told of.
-fn Rig.unknown(self) -> List<Int> {
-  line = @line("Unknown detector calling") else return []
-  addresses = line.trim_prefix("Unknown detector calling: ").split_text(", ")
-  addresses.map(address => address.to_int() else panic("not an address"))
-}
+const heading = "Unknown detector calling"
 
 test "a fire beyond the count is listed until a full reset, and again if it's still calling" {
   var rig = Rig.miscounted(20, 21)
@@ -78,19 +73,19 @@ test "after any history, the crew is told of just the uncounted detectors that c
   }
 
   for (event, pause) in history {
-    before = trial.rig.unknown()
+    before = trial.rig.reported(heading)
     trial.apply(event)
     trial.rig.run(pause)
-    after = trial.rig.unknown()
+    after = trial.rig.reported(heading)
     expect after == trial.uncounted().filter(address => after.has(address))
     expect event is :reset or before.all(address => after.has(address))
   }
 
   trial.rig.settle()
   trial.apply(:reset)
-  expect trial.rig.unknown() == []
+  expect trial.rig.reported(heading) == []
   trial.rig.run(trial.rig.settling_time())
-  expect trial.rig.unknown() == trial.uncounted()
+  expect trial.rig.reported(heading) == trial.uncounted()
     .filter(address => trial.rig.ring.has_power(address) and trial.has_reason_to_call(address))
 
   expect trial.rig.driver.has_alarm() == not trial.rig.alarms().is_empty()
@@ -108,7 +103,7 @@ test "no noise in one slot gets an address listed" (is_calling: Bool, pause: Pau
   var rig = rig_with_a_fifth(is_calling, pause)
   rig.ring.disturb(noise)
   rig.settle()
-  expect rig.unknown() == if is_calling { [5] } else { [] }
+  expect rig.reported(heading) == if is_calling { [5] } else { [] }
 }
 
 // In the call windows, that's just how a stuck detector sounds, so it can get a real one listed.
@@ -124,14 +119,14 @@ test "a run of pulses that comes in slot after slot lists no address that has no
     }
   }
 
-  expect rig.unknown().all(address => address == 5)
+  expect rig.reported(heading).all(address => address == 5)
 }
 
 test "one call that's only noise lists no address, even one that has a detector" {
   var rig = rig_with_a_fifth(false, each(0..2))
   rig.ring.disturb(Noise { pulses: rig.call_pulses(each(5..=255)) })
   rig.settle()
-  expect rig.unknown() == []
+  expect rig.reported(heading) == []
 }
 
 test "once it's listed, a smoky one slows a fire no more than a latched room does" {
@@ -171,7 +166,7 @@ test "with every other address calling, all are listed, and the one counted room
   }
 
   rig.run(2000)
-  expect rig.unknown() == List.filled_by(254, index => index + 2)
+  expect rig.reported(heading) == List.filled_by(254, index => index + 2)
   expect not rig.driver.has_alarm() and rig.unreachable() == [] and rig.stuck() == []
   rig.ring.set_smoke(1, 40)
   rig.run(alarm_slots)
