@@ -3,18 +3,6 @@ import ../smoke_loop { alarm_slots }
 import ../wire
 import ./rig { Rig }
 
-// Fails if an alarm takes longer than the limit.
-fn Rig.slots_until_alarm(edit self, address: Int, limit: Int) -> Int {
-  var slots = 0
-  while not @driver.status(address).is_in_alarm {
-    expect slots < limit
-    @run(1)
-    slots += 1
-  }
-
-  slots
-}
-
 test "a fire interrupts polling anywhere on the largest ring, whole or cut" {
   var rig = Rig(255)
   rig.ring.set_cable(100, each(Cable.all))

@@ -1,4 +1,3 @@
-import ../smoke_loop { alarm_slots }
 import ./rig { Rig }
 
 const period = 50
@@ -25,8 +24,7 @@ test "a dusty detector needs as much smoke as a clean one" {
   rig.run(period / 2)
   expect rig.alarms() == []
   rig.ring.set_smoke(2, 40)
-  rig.run(6)
-  expect rig.alarms() == [2]
+  rig.expect_alarm(2, limit: 6)
 }
 
 test "however slowly smoke builds up, 60 of it is a fire" {
@@ -106,8 +104,7 @@ test "time that a detector spent cut off doesn't count as a dust period" {
   rig.run(period)
   expect rig.driver.status(2).correction == 0
   rig.ring.set_smoke(2, 40)
-  rig.run(alarm_slots)
-  expect rig.alarms() == [2]
+  rig.expect_alarm(2)
 }
 
 test "higher readings on both sides of a silence don't make a dust period" {

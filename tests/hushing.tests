@@ -28,8 +28,7 @@ test "a floor of smoky rooms doesn't slow a fire" {
   var rig = with_smoky_floor(each(Cable.all))
   expect rig.alarms() == [] and rig.stuck() == [] and rig.unreachable() == [] and rig.is_quiet()
   rig.ring.set_smoke(200, 40)
-  rig.run(5)
-  expect rig.alarms() == [200]
+  rig.expect_alarm(200)
 }
 
 test "nor does it when its time is renewed, or when the time that it first had runs out" {
@@ -53,8 +52,7 @@ test "when a whole floor comes back at once, a fire in any one of its rooms is l
 
   if not is_early { rig.run(3) }
   expect rig.alarms() == []
-  rig.run(alarm_slots)
-  expect rig.alarms() == [fire]
+  rig.expect_alarm(fire)
 }
 
 type Hush = latched | out_of_service | passed
@@ -122,8 +120,7 @@ test "a room that comes back while its requests are lost is heard at the first t
     rig.run(1)
   }
 
-  rig.run(alarm_slots)
-  expect rig.alarms() == [1]
+  rig.expect_alarm(1)
 }
 
 test "a room is heard in every new test of it, as the eras' numbers wrap round" {

@@ -2,7 +2,7 @@
 
 import ../report
 import ../simulator { Ring }
-import ../smoke_loop { Driver, DustPeriod, Status }
+import ../smoke_loop { Driver, DustPeriod, Status, alarm_slots }
 import ../wire { Address, DetectorCount, Line, Pulses, Request }
 
 pub const open_switch_heading = "Switch won't close, needs replacing"
@@ -31,11 +31,31 @@ pub fn Rig.run(edit self, slots: Size) {
   }
 }
 
-// Runs for long enough that the driver has caught up with any change.
-pub fn Rig.settle(edit self) { @run(2 * @driver.silence_limit()) }
-
 // The longest that the driver may take to report a fault that stays, on a line with no noise.
 pub fn Rig.settling_time(self) -> Size { 32 * (@driver.size + 2) }
+
+// Runs for long enough that the driver has caught up with any change.
+pub fn Rig.settle(edit self) { @run(@settling_time()) }
+
+// Runs until a room is in alarm, and fails if that takes longer than the limit.
+pub fn Rig.slots_until_alarm(edit self, address: Int, limit: Int) -> Int {
+  var slots = 0
+  while not @driver.status(address).is_in_alarm {
+    expect slots < limit
+    @run(1)
+    slots += 1
+  }
+
+  slots
+}
+
+// Runs for the whole limit. The room's alarm has to come in that time, and to be the only one but
+// for the one that it's beside.
+pub fn Rig.expect_alarm(edit self, address: Int, limit: Int = alarm_slots, beside: Int? = none) {
+  taken = @slots_until_alarm(address, limit)
+  @run(limit - taken)
+  expect @alarms() == if beside is some(other) { [address, other].sorted() } else { [address] }
+}
 
 // The pulses that would pass for a detector's call in the next slot. A copy is run to find the
 // order.

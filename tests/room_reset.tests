@@ -75,8 +75,7 @@ test "a smoky room that's reset while it's out of service shows as held back, an
 
   rig.run(11_900)
   expect rig.alarms() == [5]
-  rig.run(alarm_slots + 4)
-  expect rig.alarms() == [2, 5]
+  rig.expect_alarm(2, limit: alarm_slots + 4, beside: 5)
 }
 
 test "a full reset clears the alarms that one room's reset has left" {
@@ -139,8 +138,7 @@ test "a room that's reset while it still has smoke raises its alarm again in tim
   rig.ring.set_smoke(30, 0)
   rig.driver.reset_alarm(200)
   expect rig.alarms() == [30]
-  rig.run(alarm_slots)
-  expect rig.alarms() == [30, 200]
+  rig.expect_alarm(200, beside: 30)
 }
 
 test "an address that isn't installed panics, as it does for a status" {

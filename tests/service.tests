@@ -1,21 +1,22 @@
 // Rooms that are taken out of service.
 
 import ../simulator { Cable }
-import ../smoke_loop { TimeRefused, alarm_slots }
+import ../smoke_loop { TimeRefused }
 import ./rig { Rig }
 
-// Room 103 has been out of service, and smoky, for 1,000 of its 12,000 slots.
-fn with_building_work() -> Rig {
+// Room 103 was taken out of service for `slots`, and has been smoky for the first `elapsed` of
+// them.
+fn with_held_back_smoke(smoke: u8 = 90, slots: Int = 12_000, elapsed: Int = 1000) -> Rig {
   var rig = Rig(6)
   rig.run(500)
-  rig.driver.take_out_of_service(3, 12_000)
-  rig.ring.set_smoke(3, 90)
-  rig.run(1000)
+  rig.driver.take_out_of_service(3, slots)
+  rig.ring.set_smoke(3, smoke)
+  rig.run(elapsed)
   rig
 }
 
 test "a fire is held back for just the time that was asked, and then latched" {
-  var rig = with_building_work()
+  var rig = with_held_back_smoke()
   expect rig.report() == """
     Smoke, alarm held back: 103
     Cable: sound
@@ -31,19 +32,18 @@ test "a fire is held back for just the time that was asked, and then latched" {
   rig.run(1)
   expect rig.driver.status(3).mode == :in_service and rig.driver.status(3).slots_left == 0
   expect rig.report() == "Cable: sound\nAnswering: 101, 102, 103, 104, 105, 106"
-  rig.run(alarm_slots)
-  expect rig.alarms() == [3]
+  rig.expect_alarm(3)
 }
 
 test "smoke that clears before the room comes back is never an alarm" {
-  var rig = with_building_work()
+  var rig = with_held_back_smoke()
   rig.ring.set_smoke(3, 0)
   rig.run(20_000)
   expect rig.report() == "Cable: sound\nAnswering: 101, 102, 103, 104, 105, 106"
 }
 
 test "smoke is only shown as held back while it's at a fire's level" {
-  var rig = with_building_work()
+  var rig = with_held_back_smoke()
   for smoke in [40, 39, 40] {
     rig.ring.set_smoke(3, u8(smoke))
     rig.run(12)
@@ -85,23 +85,21 @@ test "a latched alarm stays until it's reset, and comes back when its room is pu
   rig.run(1000)
   expect rig.alarms() == [] and rig.report().starts_with("Smoke, alarm held back: 102\n")
   rig.driver.put_back(2)
-  rig.run(alarm_slots)
-  expect rig.alarms() == [2]
+  rig.expect_alarm(2)
 }
 
 test "asking again replaces the time left, with a longer or a shorter one" {
-  var rig = with_building_work()
+  var rig = with_held_back_smoke()
   slots = each(1, 50, 15_000)
   rig.driver.take_out_of_service(3, slots)
   expect rig.driver.status(3).slots_left == slots
   rig.run(slots)
   expect rig.alarms() == []
-  rig.run(alarm_slots)
-  expect rig.alarms() == [3]
+  rig.expect_alarm(3)
 }
 
 test "a time that's out of range is refused, and changes nothing" {
-  var rig = with_building_work()
+  var rig = with_held_back_smoke()
   slots = each(0, -1, 8_640_001, Int.min_value(), Int.max_value())
   before = copy rig.driver
   expect rig.driver.take_out_of_service(each(3, 4), slots) fails TimeRefused { .. }
@@ -109,7 +107,7 @@ test "a time that's out of range is refused, and changes nothing" {
 }
 
 test "resets, retests and cable faults change neither the mode nor its time" {
-  var rig = with_building_work()
+  var rig = with_held_back_smoke()
   rig.ring.set_cable(each(2, 3), each(Cable.shorted, :broken))
   rig.run(500)
   rig.driver.reset_alarms()
@@ -177,22 +175,12 @@ test "a dust period starts again after the shortest time out, but not if the roo
 }
 
 test "a room that's out of service is named as stuck if it is, but not for smoke" {
-  var rig = with_building_work()
+  var rig = with_held_back_smoke()
   expect rig.stuck() == []
   rig.ring.set_smoke(3, 0)
   rig.ring.set_health(3, :babbling)
   rig.settle()
   expect rig.stuck() == [3]
-}
-
-// Room 103's smoke has been held back for 100 slots.
-fn with_held_back_fire() -> Rig {
-  var rig = Rig(6)
-  rig.run(500)
-  rig.driver.take_out_of_service(3, 6000)
-  rig.ring.set_smoke(3, 200)
-  rig.run(100)
-  rig
 }
 
 const lost_room_report = """
@@ -204,7 +192,7 @@ const lost_room_report = """
   """
 
 test "a held-back fire that destroys its detector shows until that answers again" {
-  var rig = with_held_back_fire()
+  var rig = with_held_back_smoke(200, slots: 6000, elapsed: 100)
   rig.ring.set_health(3, :dead)
   rig.run(500)
   report = "Smoke, then unreachable: 103\n{lost_room_report}"
@@ -220,11 +208,7 @@ test "a held-back fire that destroys its detector shows until that answers again
 }
 
 test "held-back smoke has no line between the end of its mode and its room becoming unreachable" {
-  var rig = Rig(6)
-  rig.run(500)
-  rig.driver.take_out_of_service(3, 110)
-  rig.ring.set_smoke(3, 200)
-  rig.run(100)
+  var rig = with_held_back_smoke(200, slots: 110, elapsed: 100)
   rig.ring.set_health(3, :dead)
   rig.run(11)
   expect rig.report() == "Cable: sound\nAnswering: 101, 102, 103, 104, 105, 106"
@@ -245,7 +229,7 @@ test "held-back smoke has no line between the end of its mode and its room becom
 }
 
 test "smoke that had cleared before the detector failed leaves no sign" {
-  var rig = with_held_back_fire()
+  var rig = with_held_back_smoke(200, slots: 6000, elapsed: 100)
   rig.ring.set_smoke(3, 0)
   rig.run(100)
   rig.ring.set_health(3, :dead)

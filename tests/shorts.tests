@@ -1,5 +1,4 @@
 import ../cable { Fault }
-import ../smoke_loop { alarm_slots }
 import ./rig { Rig }
 
 test "a short that's there from the start is cut out, and both halves are fed" {
@@ -18,7 +17,7 @@ test "a short at any moment never gets a detector listed as unreachable" {
   var rig = Rig.running(5)
   rig.run(each(0..10))
   rig.ring.set_cable(each(0..6), :shorted)
-  for _ in 0..2 * rig.driver.silence_limit() {
+  for _ in 0..rig.settling_time() {
     rig.run(1)
     expect rig.unreachable() == []
   }
@@ -31,7 +30,7 @@ test "a second short loses only the detectors between, and the other half keeps 
   rig.ring.set_cable(2, :shorted)
   rig.settle()
   rig.ring.set_cable(5, :shorted)
-  for _ in 0..2 * rig.driver.silence_limit() {
+  for _ in 0..rig.settling_time() {
     rig.run(1)
     expect rig.ring.has_power(1) and rig.ring.has_power(2)
   }
@@ -111,6 +110,5 @@ test "a flicker near the panel doesn't get a sound stretch cut out further along
   expect rig.unreachable() == []
   expect rig.driver.cable_condition() == :faulty([Fault { stretch: 20, kind: :broken }])
   rig.ring.set_smoke(15, 40)
-  rig.run(alarm_slots)
-  expect rig.alarms() == [15]
+  rig.expect_alarm(15)
 }

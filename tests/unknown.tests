@@ -84,7 +84,7 @@ test "after any history, the crew is told of just the uncounted detectors that c
   trial.rig.settle()
   trial.apply(:reset)
   expect trial.rig.reported(heading) == []
-  trial.rig.run(trial.rig.settling_time())
+  trial.rig.settle()
   expect trial.rig.reported(heading) == trial.uncounted()
     .filter(address => trial.rig.ring.has_power(address) and trial.has_reason_to_call(address))
 
@@ -136,8 +136,8 @@ test "once it's listed, a smoky one slows a fire no more than a latched room doe
   for address in 1..=254 {
     expect not rig.ring.is_calling(255)
     rig.ring.set_smoke(address, 40)
-    rig.run(alarm_slots)
-    expect rig.driver.status(address).is_in_alarm
+    taken = rig.slots_until_alarm(address, alarm_slots)
+    rig.run(alarm_slots - taken)
   }
 }
 
@@ -169,6 +169,5 @@ test "with every other address calling, all are listed, and the one counted room
   expect rig.reported(heading) == List.filled_by(254, index => index + 2)
   expect not rig.driver.has_alarm() and rig.unreachable() == [] and rig.stuck() == []
   rig.ring.set_smoke(1, 40)
-  rig.run(alarm_slots)
-  expect rig.alarms() == [1]
+  rig.expect_alarm(1)
 }
