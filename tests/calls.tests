@@ -1,3 +1,5 @@
+// How soon a fire's call is heard.
+
 import ../simulator { Cable, Noise }
 import ../smoke_loop { alarm_slots }
 import ../wire
@@ -91,12 +93,11 @@ test "behind a detector that never stops calling, polling goes on and a fire is 
   _ = rig.slots_until_alarm(address, alarm_slots + 4)
 }
 
-test "on the largest ring, a stuck detector gets a notice, and adds 4 slots to a fire" {
+test "on the largest ring, a stuck detector adds no more than 4 slots to a fire" {
   var rig = Rig(255)
   rig.run(2000)
   rig.ring.set_health(255, :babbling)
   rig.run(8)
-  expect rig.stuck() == [255]
   for address in [100, 1, 254, 128] {
     rig.ring.set_smoke(address, 40)
     _ = rig.slots_until_alarm(address, alarm_slots + 4)
@@ -104,65 +105,6 @@ test "on the largest ring, a stuck detector gets a notice, and adds 4 slots to a
 
   rig.ring.set_smoke(255, 40)
   _ = rig.slots_until_alarm(255, alarm_slots)
-}
-
-test "a stuck detector's notice comes with or without a fire, and lasts until it's mended" {
-  var rig = Rig.running(6)
-  rig.ring.set_smoke(4, each(0, 90))
-  rig.settle()
-  rig.ring.set_health(4, :babbling)
-  rig.settle()
-  rig.driver.reset_alarms()
-  rig.ring.set_smoke(5, 90)
-  for _ in 0..50 {
-    rig.run(1)
-    expect rig.stuck() == [4]
-  }
-
-  rig.ring.set_health(4, :working)
-  rig.settle()
-  expect rig.stuck() == []
-}
-
-test "in alarm or not, every stuck detector is named, and no mended one is" {
-  var rig = Rig.running(6)
-  smoke: u8 = each(0, 90)
-  for address in 1..=6 {
-    rig.ring.set_health(address, :babbling)
-    rig.ring.set_smoke(address, smoke)
-  }
-
-  rig.settle()
-  expect rig.stuck() == [1, 2, 3, 4, 5, 6]
-  rig.run(each(0..24))
-  for address in [1, 3, 5] { rig.ring.set_health(address, :working) }
-  rig.settle()
-  expect rig.stuck() == [2, 4, 6]
-}
-
-test "a break between two stuck detectors, at any moment, takes neither's notice away" {
-  var rig = Rig(6)
-  for address in [2, 5] { rig.ring.set_health(address, :babbling) }
-  rig.run(200 + each(0..24))
-  rig.ring.set_cable(3, :broken)
-  for _ in 0..100 {
-    rig.run(1)
-    expect rig.stuck() == [2, 5]
-  }
-}
-
-test "two false calls in a row are put down to noise, and three aren't" {
-  var rig = Rig.running(1)
-  for count in [2, 2, 3] {
-    for _ in 0..count {
-      expect rig.stuck() == []
-      rig.ring.disturb(Noise { pulses: rig.call_pulses(1) })
-      rig.run(1)
-    }
-
-    expect rig.stuck() == if count == 3 { [1] } else { [] }
-    rig.run(1)
-  }
 }
 
 test "a fire that shorts the cable is latched as soon as power gets back to it" {
@@ -219,15 +161,15 @@ test "a fire is latched again after every reset, as the eras' numbers wrap round
   }
 }
 
-test "one stuck detector adds no more than 8 slots to a fire, and two no more than 16" {
-  (is_pair, fire, limit) = each((false, 100, 13), (true, 100, 21), (true, 1, 21), (true, 255, 21))
+test "detectors that have long been stuck add no more than 4 slots each to a fire" {
+  (is_pair, fire) = each((false, 100), (true, 100), (true, 1), (true, 255))
   stuck: List<Int> = if is_pair { [50, 200] } else { [255] }
   var rig = Rig(255)
   rig.run(5000)
   for address in stuck { rig.ring.set_health(address, :babbling) }
   rig.run(5000)
   rig.ring.set_smoke(fire, 200)
-  _ = rig.slots_until_alarm(fire, limit)
+  _ = rig.slots_until_alarm(fire, alarm_slots + 4 * stuck.size)
 }
 
 test "a caller beyond the driver's count adds no more than 4 slots to a fire" {

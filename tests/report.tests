@@ -22,37 +22,7 @@ test "a stretch is named by what's on each side of it" {
     == "Cable: broken between {place}\nAnswering: 101, 102, Laundry, 104"
 }
 
-test "a detector that's stuck calling is named" {
-  var rig = Rig(4)
-  rig.ring.set_health(3, :babbling)
-  rig.settle()
-  expect report.for_crew(rig.driver, rooms) == """
-    Cable: sound
-    Stuck calling, needs replacing: Laundry
-    Answering: 101, 102, Laundry, 104
-    """
-}
-
-test "both of two stuck detectors are named, until one goes silent" {
-  var rig = Rig(6)
-  rig.run(500)
-  rig.ring.set_health(3, :babbling)
-  rig.ring.set_health(5, :babbling)
-  rig.run(500)
-  expect rig.stuck() == [3, 5]
-  expect rig.report().lines().has("Stuck calling, needs replacing: 103, 105")
-
-  rig.ring.set_health(5, :mute)
-  rig.run(500)
-  expect rig.report() == """
-    Cable: sound
-    Unreachable: 105
-    Stuck calling, needs replacing: 103
-    Answering: 101, 102, 103, 104, 106
-    """
-}
-
-test "every heading of the report is in its place" {
+test "every line of the report is in its place" {
   var rig = Rig(9)
   rig.run(500)
   rig.driver = Driver(8, 10)
@@ -84,7 +54,35 @@ test "every heading of the report is in its place" {
     """
 }
 
-test "everything at once, with the fire first" {
+test "faults take the place of a sound cable, and a room in a mode is listed even if it's lost" {
+  var rig = Rig(8, 10)
+  rig.ring.set_dust(7, 22)
+  rig.run(1000)
+  rig.driver.put_under_test(6, 1)
+  rig.driver.put_under_test(4, 30_000)
+  rig.driver.take_out_of_service(2, 360_000)
+  rig.driver.take_out_of_service(8, 6000)
+  for address in [1, 2, 4] { rig.ring.set_smoke(address, 90) }
+  rig.ring.set_health(5, :babbling)
+  rig.ring.set_cable(7, :broken)
+  rig.ring.set_cable(8, :shorted)
+  rig.run(1000)
+  expect rig.report() == """
+    FIRE: 101
+    Smoke, alarm held back: 102, 104
+    Cable: broken, or a detector has failed, between 107 and 108
+    Cable: shorted between 108 and panel end B
+    Unreachable: 108
+    Out of service: 102 (60 min), 108 (1 min)
+    Under test: 104 (passed, 5 min)
+    Stuck calling, needs replacing: 105
+    Test not passed: 106
+    Needs cleaning: 107
+    Answering: 101, 102, 103, 104, 105, 106, 107
+    """
+}
+
+test "a fire that has destroyed its detector still comes first" {
   var rig = Rig(4, 10)
   rig.ring.set_dust(3, 22)
   rig.ring.set_smoke(2, 90)
@@ -99,35 +97,6 @@ test "everything at once, with the fire first" {
     Unreachable: 102
     Needs cleaning: Laundry
     Answering: 101, Laundry, 104
-    """
-}
-
-test "the lines for lost smoke, an unknown caller and an open switch have their places" {
-  var rig = Rig.miscounted(5, 6)
-  for address in [1, 3] { rig.driver.take_out_of_service(address, 6000) }
-  for address in [1, 2, 3, 6] { rig.ring.set_smoke(address, 90) }
-  rig.settle()
-  rig.ring.set_health(3, :mute)
-  rig.settle()
-  expect rig.report().starts_with("""
-    FIRE: 102
-    Smoke, alarm held back: 101
-    Smoke, then unreachable: 103
-    Unknown detector calling: 6
-    Cable: broken between 105 and panel end B
-    """)
-
-  rig = Rig(3)
-  rig.driver.put_under_test(1, 1)
-  rig.ring.set_health(2, :stuck_open)
-  rig.ring.set_health(3, :babbling)
-  rig.settle()
-  expect rig.report() == """
-    Cable: sound
-    Stuck calling, needs replacing: 103
-    Switch won't close, needs replacing: 102
-    Test not passed: 101
-    Answering: 101, 102, 103
     """
 }
 

@@ -120,31 +120,3 @@ test "a dusty detector needs as much smoke to pass as to raise an alarm" {
   rig.run(alarm_slots)
   expect rig.has_passed(2)
 }
-
-test "every line of the report is in its place" {
-  var rig = Rig(8, 10)
-  rig.ring.set_dust(7, 22)
-  rig.run(1000)
-  rig.driver.put_under_test(6, 1)
-  rig.driver.put_under_test(4, 30_000)
-  rig.driver.take_out_of_service(2, 360_000)
-  rig.driver.take_out_of_service(8, 6000)
-  for address in [1, 2, 4] { rig.ring.set_smoke(address, 90) }
-  rig.ring.set_health(5, :babbling)
-  rig.ring.set_cable(7, :broken)
-  rig.ring.set_cable(8, :shorted)
-  rig.run(1000)
-  expect rig.report() == """
-    FIRE: 101
-    Smoke, alarm held back: 102, 104
-    Cable: broken, or a detector has failed, between 107 and 108
-    Cable: shorted between 108 and panel end B
-    Unreachable: 108
-    Out of service: 102 (60 min), 108 (1 min)
-    Under test: 104 (passed, 5 min)
-    Stuck calling, needs replacing: 105
-    Test not passed: 106
-    Needs cleaning: 107
-    Answering: 101, 102, 103, 104, 105, 106, 107
-    """
-}
