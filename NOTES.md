@@ -43,11 +43,19 @@
   wrong stretch until two later passes agree.
 - An end that hasn't heard as far as it used to for 16 × (size + 2) slots, and whose passes don't
   agree, has the cable reported as still being checked.
+- A detector is hushed when it calls if its alarm is latched, it's out of service, it has passed its
+  test or it's listed as unknown, but never while a test of it is waiting. All hushes end at a full
+  reset, and when a room that was hushed comes back with no alarm, starts a test, or has its own alarm
+  reset while it's in service. Those that call again count in rule 2 until they're hushed again.
+- A detector learns that the hushes have ended from a number of 15 bits in every request. To be fooled,
+  it would have to keep its power and hear nothing while they ended 32,768 times.
 - While its correction is changing, a detector can call at a reading one short of a fire. That raises
   no alarm, but counts as a fire that's calling in rule 2.
 - Finding a stuck detector quiet takes one poll, or two if other stuck detectors drown it out. One
   that answers again after being unreachable is named until then.
+- A room in either mode is still polled, listed and named if it's stuck, and its correction can fall.
 - Asking again for a test that's running keeps its pass, and leaves no notice. A test that's asked for
   after the last one ended starts out waiting. A room that's in alarm passes as any other does.
 - The last checked reading that shows smoke as held back may be from before the room's mode began.
-- The notice of a switch that won't close isn't latched, so it goes if a second fault hides it.
+- A switch is only named while some other detector answers. The notice isn't latched, so it goes if a
+  second fault hides it.
