@@ -49,7 +49,6 @@ pub fn fire_is_latched_in_time(edit driver: Driver, end: End, address: Address, 
     spec was_unseen = is_unseen(first, driver.status(address), is_test)
     driver.step()
     spec after = driver.place(end, address)
-    proof fewer_are_ahead(rivals, address, before, after)
 
     // A fire that has been seen stays so.
     prove if is_unseen(first, driver.status(address), is_test) { was_unseen }
@@ -82,14 +81,6 @@ spec fn hears_only(end: End, address: Address, rivals: [Address]) -> Bool {
 // How many rivals come before an address that has this place in the order.
 spec fn count_ahead(rivals: [Address], address: Address, place: Int) -> Int {
   rivals.count(rival => wire.place_from(rival, address) <= place)
-}
-
-proof fn fewer_are_ahead(rivals: [Address], address: Address, before: Int, after: Int) {
-  spec passed = count_ahead(rivals, address, before) - count_ahead(rivals, address, after)
-  claim if after <= before { passed >= 0 }
-  claim every rival in rivals {
-    if after < wire.place_from(rival, address) <= before { passed >= 1 }
-  }
 }
 
 // A correction gains one for each dust period at most, however the readings go.
